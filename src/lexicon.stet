@@ -1,0 +1,81 @@
+// The merged word list.
+import ./pronunciations { Pronunciation }
+
+pub type Source = house | dictionary
+
+// The ways to say one word. A word that has none is unknown.
+pub type Entry {
+  pub readonly house: List<Pronunciation> = [],
+  pub readonly dictionary: List<Pronunciation> = [],
+}
+  claim @house.all_distinct(each => each)
+  claim @dictionary.all_distinct(each => each)
+  claim every each in @dictionary { not @house.has(each) }
+
+pub fn Entry.new() -> Entry { Entry {} }
+
+pub fn Entry.size(self) -> Int { @house.size + @dictionary.size }
+
+pub fn Entry.is_unknown(self) -> Bool { @house.is_empty() and @dictionary.is_empty() }
+
+// Returns the pronunciations in order of priority.
+pub fn Entry.alternates(self) -> List<Pronunciation> {
+  claim result == @house + @dictionary
+  claim result.all_distinct(each => each)
+
+  @house + @dictionary
+}
+
+spec fn Entry.has(self, pronunciation: Pronunciation) -> Bool {
+  @house.has(pronunciation) or @dictionary.has(pronunciation)
+}
+
+// A pronunciation that's in both lists counts as the house's, whichever is read first.
+fn Entry.add(edit self, pronunciation: Pronunciation, source: Source) {
+  claim every each: Pronunciation {
+    @has(each) == ((old self).has(each) or each == pronunciation)
+  }
+
+  claim every each: Pronunciation {
+    @house.has(each) == ((old @house).has(each) or (each == pronunciation and source == :house))
+  }
+
+  if @house.has(pronunciation) { return }
+  match source {
+    :house => {
+      @dictionary.retain(each => each != pronunciation)
+      @house.push(pronunciation)
+    }
+    :dictionary => @dictionary.push_unique(pronunciation)
+  }
+}
+
+// The keys come from `spelling.key`.
+pub type Lexicon { entries: Map<Text, Entry> }
+
+pub fn Lexicon.new() -> Lexicon {
+  claim every key: Text { result.entry(key).is_unknown() }
+
+  Lexicon { entries: Map() }
+}
+
+pub fn Lexicon.entry(self, key: Str) -> Entry { @entries.get(key) else Entry.new() }
+
+pub fn Lexicon.sorted_keys(self) -> List<Text> { @entries.keys().sorted() }
+
+pub fn Lexicon.add(edit self, key: Str, pronunciation: Pronunciation, source: Source) {
+  // The word gains this pronunciation and no other, and loses none.
+  claim every each: Pronunciation {
+    @entry(key).has(each) == ((old self).entry(key).has(each) or each == pronunciation)
+  }
+
+  // Its house pronunciations are just those that the house has given.
+  claim every each: Pronunciation {
+    @entry(key).house.has(each)
+      == ((old self).entry(key).house.has(each) or (each == pronunciation and source == :house))
+  }
+
+  claim every other: Text { other == key or @entry(other) == (old self).entry(other) }
+
+  @entries.get_or_insert(key, Entry.new()).add(pronunciation, source)
+}
