@@ -1,0 +1,59 @@
+// The file format of a dictionary and of a house list. Each line is a word, an optional variant
+// number, and the word's sounds.
+import unicode
+import ./input { BadLine, Line }
+import ./lexicon { Lexicon, Source }
+import ./pronunciations
+import ./spelling
+
+pub fn merge_into(edit merged: Lexicon, contents: [u8], source: Source) {
+  for line in input.lines(contents) { add_line(edit merged, line, source) }
+}
+
+fn add_line(edit merged: Lexicon, line: Line, source: Source) {
+  fields = unicode.words(line.text)
+  key = without_variant(spelling.key(fields[0]))
+  if key.is_empty() or without_variant(key) != key {
+    fail BadLine { number: line.number, message: "expected a word, and at most one variant number" }
+  }
+
+  // A variant number is only a label, since each list numbers its own from the start.
+  start = if fields.get(1) is some(second) and is_variant(second) { 2 } else { 1 }
+  rest = fields[start..]
+  sounds = rest[..rest.find_where(field => field.starts_with("#")) else rest.size]
+
+  // A blank entry that hasn't been filled in yet says nothing about its word.
+  if sounds.is_empty() { return }
+
+  pronunciation = pronunciations.parse(sounds) catch e {
+    fail BadLine { number: line.number, message: e.message() }
+  }
+
+  merged.add(key, pronunciation, source)
+}
+
+fn is_number(text: Str) -> Bool {
+  not text.is_empty() and text.bytes.all(byte => byte.is_digit())
+}
+
+// Matches "2" and "(2)".
+fn is_variant(field: Str) -> Bool { is_number(field) or without_variant(field).is_empty() }
+
+// Turns "read(2)" into "read".
+fn without_variant(field: Str) -> Str {
+  (word, some(rest)) = field.cut_last('(') else return field
+  if rest.strip_suffix(")") is some(number) and is_number(number) { word } else { field }
+}
+
+// Returns a list that can be read again, sorted by word, with the variants numbered afresh.
+pub fn format(merged: Lexicon) -> Text {
+  var text = ""
+  for key in merged.sorted_keys() {
+    for index, pronunciation in merged.entry(key).alternates() {
+      variant = if index == 0 { "" } else { "({index + 1})" }
+      text.add("{key}{variant}  {pronunciation.text()}\n")
+    }
+  }
+
+  text
+}

@@ -1,0 +1,65 @@
+fn merged(dictionary: Str, house: Str = "") -> Text {
+  var lexicon = Lexicon.new()
+  merge_into(edit lexicon, dictionary, :dictionary)
+  merge_into(edit lexicon, house, :house)
+  format(lexicon)
+}
+
+test "a variant number can be written in each of the usual ways" {
+  expect merged("READ  R EH1 D\n{each("READ(1)", "read (2)", "Read 2", "READ")}\tR IY1 D")
+    == "read  R EH1 D\nread(2)  R IY1 D\n"
+}
+
+test "comments are skipped, but a word may begin with punctuation" {
+  expect merged(";;; note\n#1  W AH1 N # best\n(PAREN  P ER0 EH1 N\n;SEMI  S EH1 M IY0")
+    == "#1  W AH1 N\n(paren  P ER0 EH1 N\n;semi  S EH1 M IY0\n"
+}
+
+test "a blank entry neither defines a word nor hides it" {
+  expect merged("cat K AE1 T", house: "cat\nzorp  # to do\nblip(2)") == "cat  K AE1 T\n"
+}
+
+test "a bad line is refused by its number" {
+  expect merged(
+    "cat K AE1 T\n\n{each("dog D AO G", "(2) D AO1 G", "dog(1)(2) D AO1 G", "# note")}"
+  ) fails BadLine { number: 3, .. }
+}
+
+table SampleWord | written: Str | listed: Str {
+  aunt           | "aunt"       | "aunt"
+  aunt_again     | "AUNT(2)"    | "aunt"
+  curly          | "I’d"        | "i'd"
+  straight       | "i'd 7"      | "i'd"
+}
+
+table SampleSounds | text: Str {
+  ant              | "AE1 N T"
+  weak_ant         | "AE0 N T"
+  ont              | "AA1 N T"
+}
+
+type Record = (SampleWord, SampleSounds)
+
+fn file_of(records: [Record]) -> Text {
+  records.map(((word, sounds)) => "{word.written} {sounds.text}").join("\n")
+}
+
+test "merging matches a plain model" (dictionary: List<Record>, house: List<Record>) {
+  var expected = ""
+  for listed in ["aunt", "i'd"] {
+    var seen = List<SampleSounds>()
+    for (word, sounds) in house + dictionary {
+      if word.listed != listed or seen.has(sounds) { continue }
+      seen.push(sounds)
+      expected += "{listed}{if seen.size == 1 { "" } else { "({seen.size})" }}  {sounds.text}\n"
+    }
+  }
+
+  expect merged(file_of(dictionary), file_of(house)) == expected
+  expect merged(expected, file_of(house)) == expected
+}
+
+test "whatever is accepted is listed in a form that reads back" (word: Text) {
+  listed = merged("{word} K AE1 T") catch _ { return }
+  expect merged(listed) == listed
+}
