@@ -1,0 +1,144 @@
+// Compares a line's syllables with its beat pattern.
+import ./pronunciations { Pronunciation, Stress }
+
+pub table Beat | digit: Str {
+  weak         | "0"
+  strong       | "1"
+}
+
+// A flexible syllable can be read against its stress without sounding wrong.
+pub data Syllable { stress: Stress, is_flexible: Bool }
+
+pub fn syllables(pronunciation: Pronunciation) -> List<Syllable> {
+  stresses = pronunciation.stresses()
+  List.filled_by(stresses.size, at => Syllable {
+    stress: stresses[at],
+    is_flexible: is_flexible(stresses, at),
+  })
+}
+
+fn is_flexible(stresses: [Stress], at: Size) -> Bool {
+  match stresses[at] {
+    :primary => stresses.size == 1
+    :secondary => true
+
+    // The end of "happiness" can take a beat, but the end of "happy" can't, and nor can "the".
+    :unstressed => {
+      nearby = stresses[max(at - 1, 0)..min(at + 2, stresses.size)]
+      stresses.size > 1 and nearby.all(stress => stress == :unstressed)
+    }
+  }
+}
+
+type Fit = exact | bent | clash
+
+table fit(stress: Stress, is_flexible: Bool, beat: Beat) -> Fit {
+  :unstressed            | _     | :weak   => :exact
+  :primary or :secondary | _     | :strong => :exact
+  _                      | true  | _       => :bent
+  _                      | false | _       => :clash
+}
+
+// What's wrong with one way to read a line. Costs are compared field by field, so the later fields
+// only break ties.
+pub data Cost {
+  stumbles: Int = 0,
+  gaps: Int = 0,   // stumbles that are an extra syllable or a missing beat
+  bends: Int = 0,  // flexible syllables that are read against their stress
+}
+
+pub Cost is Ordered
+
+pub fn Cost.plus(self, other: Cost) -> Cost {
+  Cost {
+    stumbles: @stumbles + other.stumbles,
+    gaps: @gaps + other.gaps,
+    bends: @bends + other.bends,
+  }
+}
+
+const gap_cost = Cost { stumbles: 1, gaps: 1 }
+
+fn cost_on_beat(syllable: Syllable, beat: Beat) -> Cost {
+  match fit(syllable.stress, syllable.is_flexible, beat) {
+    :exact => Cost {}
+    :bent => Cost { bends: 1 }
+    :clash => Cost { stumbles: 1 }
+  }
+}
+
+// This is an edit distance. Item n of a row is the cheapest way to read the syllables so far on the
+// first n beats.
+pub data Cell { cost: Cost }
+
+pub fn first_row(beats: [Beat]) -> List<Cell> {
+  List.filled_by(beats.size + 1, missing => Cell {
+    cost: Cost { stumbles: missing, gaps: missing },
+  })
+}
+
+fn Cell.plus(self, cost: Cost) -> Cell { Cell { ..self, cost: @cost.plus(cost) } }
+
+pub fn next_row(row: [Cell], syllable: Syllable, beats: [Beat]) -> List<Cell> {
+  require row.size == beats.size + 1
+
+  var next: List<Cell> = [row[0].plus(gap_cost)]
+  for at, beat in beats {
+    on_beat = row[at].plus(cost_on_beat(syllable, beat))
+    extra = row[at + 1].plus(gap_cost)
+    missing = next[at].plus(gap_cost)
+    gap = if extra.cost < missing.cost { extra } else { missing }
+    next.push(if gap.cost < on_beat.cost { gap } else { on_beat })
+  }
+
+  next
+}
+
+// Syllables and beats are counted from 0, through the whole line.
+pub type Stumble =
+  | clash(syllable: Int, beat: Int)
+  | extra(syllable: Int)
+  | missing(next_syllable: Int, beat: Int)
+
+pub spec fn suits(syllable: Syllable, beat: Beat) -> Bool {
+  syllable.is_flexible or (syllable.stress == :unstressed) == (beat == :weak)
+}
+
+// Returns the fewest stumbles that account for the difference, from left to right. A gap that could
+// be in several places is put in the last of them.
+pub fn stumbles(line: [Syllable], beats: [Beat]) -> List<Stumble> {
+  // A line is passed only if it has a suitable syllable for each beat, and no others.
+  claim if result.is_empty() {
+    line.size == beats.size and every at in 0..line.size { suits(line[at], beats[at]) }
+  }
+
+  var rows: List<List<Cell>> = [first_row(beats)]
+  for at, syllable in line { rows.push(next_row(rows[at], syllable, beats)) }
+
+  // Walk back from the end of the line.
+  var found = List<Stumble>(), syllable = line.size, beat = beats.size
+  while syllable > 0 or beat > 0 {
+    invariant 0 <= syllable <= line.size and 0 <= beat <= beats.size
+    invariant if found.is_empty() {
+      line.size - syllable == beats.size - beat
+        and every at in syllable..line.size { suits(line[at], beats[at + beat - syllable]) }
+    }
+
+    cost = rows[syllable][beat].cost
+    if beat > 0 and rows[syllable][beat - 1].cost.plus(gap_cost) == cost {
+      beat -= 1
+      found.push(:missing(syllable, beat))
+    } else if rows[syllable - 1][beat].cost.plus(gap_cost) == cost {
+      syllable -= 1
+      found.push(:extra(syllable))
+    } else {
+      syllable -= 1
+      beat -= 1
+      if cost_on_beat(line[syllable], beats[beat]).stumbles > 0 {
+        found.push(:clash(syllable, beat))
+      }
+    }
+  }
+
+  found.reversed()
+}
