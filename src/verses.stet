@@ -1,0 +1,88 @@
+// The file format of verses. Each record is a header, such as "@ 01010101/010101 ABCB Birthday",
+// and the lines up to the next header.
+import unicode
+import ./input { BadLine, Line }
+import ./rhythm { Beat }
+
+// Lines with equal groups should rhyme. A scheme starts afresh in each stanza.
+pub data RhymeGroup { stanza: Int, letter: Char }
+
+pub data VerseLine { number: Int, text: Text, beats: List<Beat>, group: RhymeGroup? }
+pub data Verse { header_number: Int, title: Text, lines: List<VerseLine> }
+
+type Header { number: Int, patterns: List<List<Beat>>, scheme: List<Char?>, title: Text }
+
+const expected_header = "expected a header such as \"@ 01010101/010101 ABCB Title\""
+
+fn is_header(line: Line) -> Bool { line.text.starts_with("@") }
+
+pub fn parse(contents: [u8]) -> List<Verse> {
+  lines = input.lines(contents)
+  var verses = List<Verse>(), start = 0
+  while start < lines.size {
+    rest = lines[start + 1..]
+    body = rest[..rest.find_where(line => is_header(line)) else rest.size]
+    verses.push(parse_header(lines[start]).apply_to(body))
+    start += 1 + body.size
+  }
+
+  verses
+}
+
+fn parse_header(line: Line) -> Header {
+  number = line.number
+  fields = unicode.words(line.text.trim_prefix("@"))
+  if not is_header(line) or fields.size < 2 { fail BadLine { number, message: expected_header } }
+
+  Header {
+    number,
+    patterns: fields[0].split('/').map(pattern => parse_pattern(pattern, number)),
+    scheme: fields[1].upper_ascii().char_list().map(letter => parse_letter(letter, number)),
+    title: fields[2..].join(" "),
+  }
+}
+
+fn parse_pattern(pattern: Str, number: Int) -> List<Beat> {
+  if pattern.is_empty() or pattern.chars.any(digit => digit is not '0' | '1') {
+    fail BadLine { number, message: "a beat pattern is made of 0 for weak and 1 for strong" }
+  }
+
+  pattern.char_list().map(digit => if digit == '1' { Beat.strong } else { Beat.weak })
+}
+
+// Returns none for a line that needn't rhyme.
+fn parse_letter(letter: Char, number: Int) -> Char? {
+  match letter {
+    'X' | '-' => none
+    'A'..='Z' => letter
+    else => fail BadLine {
+      number,
+      message: "a rhyme scheme is made of letters, and X or - for no rhyme",
+    }
+  }
+}
+
+fn Header.apply_to(self, body: [Line]) -> Verse {
+  if body.is_empty() {
+    fail BadLine { number: @number, message: "the verse has no lines" }
+  }
+
+  for (count, name) in [(@scheme.size, "rhyme scheme"), (@patterns.size, "beat pattern")] {
+    if body.size % count != 0 {
+      message = "the {name} is for {count} lines at a time, but the verse has {body.size}"
+      fail BadLine { number: @number, message }
+    }
+  }
+
+  lines = List.filled_by(body.size, at => VerseLine {
+    number: body[at].number,
+    text: body[at].text,
+    beats: @patterns[at % @patterns.size],
+    group: @scheme[at % @scheme.size].map(letter => RhymeGroup {
+      stanza: at / @scheme.size,
+      letter,
+    }),
+  })
+
+  Verse { header_number: @number, title: @title, lines }
+}

@@ -1,0 +1,35 @@
+test "each header begins a verse, and blank lines don't end one" {
+  verses = parse(";;; spring\n@ 01 AA  For  Mum\none\n\ntwo\n@1 X\nthree")
+  expect verses.map(verse => (verse.header_number, verse.title)) == [(2, "For Mum"), (6, "")]
+  expect verses.map(verse => verse.lines.map(line => line.number)) == [[3, 5], [7]]
+  expect parse("\n;;; nothing yet\n").is_empty()
+}
+
+test "beat patterns take turns" {
+  beats = parse("@ 01/1 X\na\nb\nc\nd")[0].lines.map(line => line.beats)
+  expect beats == [[:weak, :strong], [:strong], [:weak, :strong], [:strong]]
+}
+
+test "a rhyme scheme starts afresh in each stanza" {
+  groups = parse("@ 1 aA\na\nb\nc\nd")[0].lines.map(line => line.group)
+  expect groups[0] == groups[1] and groups[2] == groups[3] and groups[1] != groups[2]
+}
+
+test "X and - mark lines that needn't rhyme" {
+  expect parse("@ 1 Xx-\na\nb\nc")[0].lines.all(line => line.group is none)
+}
+
+test "a bad header is refused by its line number" {
+  header = each("@", "@ 01", "@ 02 A", "@ 01/ A", "@ AA 01", "@ 01 A1", "@ 01 É", "01 A")
+  expect parse("\n{header}\none\ntwo") fails BadLine { number: 2, .. }
+}
+
+test "a verse that has lost a line is refused" {
+  expect parse("@ 1 ABAB\na\nb\nc") fails BadLine {
+    number: 1,
+    message: "the rhyme scheme is for 4 lines at a time, but the verse has 3",
+  }
+
+  expect parse("@ 1/0 A\na\nb\nc") fails BadLine { number: 1, .. }
+  expect parse("@ 1 A\na\n@ 1 A") fails BadLine { number: 3, message: "the verse has no lines" }
+}
