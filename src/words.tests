@@ -1,0 +1,44 @@
+import ./word_lists
+
+// Returns the line's words, with a question mark before each that's unknown.
+fn split(line: Str) -> Text {
+  var merged = Lexicon.new()
+  for word in "love you you're 'tis lovin' in in. a.m. x-ray café".words() {
+    word_lists.merge_into(edit merged, "{word} AH1", :dictionary)
+  }
+
+  look_up(line, merged)
+    .map(word => "{if word.entry.is_unknown() { "?" } else { "" }}{word.text}")
+    .join(" ")
+}
+
+test "punctuation separates words" {
+  expect split("“Love,” (you)!") == "Love you"
+  expect split("love{each("—", "--", "...", "…", ",", "/", " - ", "\u{a0}", "\t")}you")
+    == "love you"
+  expect split("* * * ... '").is_empty()
+}
+
+test "an apostrophe is kept if the word is listed with it" {
+  expect split("’Tis lovin’, you’re") == "'Tis lovin' you're"
+  expect split("‘love’ 'you.' ''tis'") == "love you 'tis"
+}
+
+test "a full stop is kept only if the word needs it" { expect split("in. a.m.,") == "in a.m." }
+
+test "a hyphenated word that isn't listed is read as its parts" {
+  expect split("x-ray love-you you-zorp-'tis") == "x-ray love you you ?zorp 'tis"
+}
+
+test "numbers and symbols are words" {
+  expect split("40th, 1,000 & $5 #1 ❤\u{fe0f} 3:30") == "?40th ?1,000 ?& ?$5 ?#1 ?❤ ?3:30"
+}
+
+test "a word isn't guessed from one like it" {
+  expect split("loves love's cafe CAFÉ") == "?loves ?love's ?cafe CAFÉ"
+}
+
+test "no letter or digit is dropped" (line: Text) {
+  expect split(line).bytes.filter(byte => byte.is_letter() or byte.is_digit())
+    == line.bytes.filter(byte => byte.is_letter() or byte.is_digit())
+}
