@@ -43,8 +43,10 @@ table fit(stress: Stress, is_flexible: Bool, beat: Beat) -> Fit {
 // only break ties.
 pub data Cost {
   stumbles: Int = 0,
-  gaps: Int = 0,   // stumbles that are an extra syllable or a missing beat
-  bends: Int = 0,  // flexible syllables that are read against their stress
+  from_dictionary: Int = 0,  // words that aren't said the house's way
+  gaps: Int = 0,             // stumbles that are an extra syllable or a missing beat
+  bends: Int = 0,            // flexible syllables that are read against their stress
+  rank: Int = 0,             // how far down their lists the pronunciations are
 }
 
 pub Cost is Ordered
@@ -52,8 +54,10 @@ pub Cost is Ordered
 pub fn Cost.plus(self, other: Cost) -> Cost {
   Cost {
     stumbles: @stumbles + other.stumbles,
+    from_dictionary: @from_dictionary + other.from_dictionary,
     gaps: @gaps + other.gaps,
     bends: @bends + other.bends,
+    rank: @rank + other.rank,
   }
 }
 
@@ -68,8 +72,9 @@ fn cost_on_beat(syllable: Syllable, beat: Beat) -> Cost {
 }
 
 // This is an edit distance. Item n of a row is the cheapest way to read the syllables so far on the
-// first n beats.
-pub data Cell { cost: Cost }
+// first n beats. The caller can note which pronunciation the latest word has, and which beat it
+// began on, and those are carried from row to row.
+pub data Cell { cost: Cost, choice: Int = 0, first_beat: Int = 0 }
 
 pub fn first_row(beats: [Beat]) -> List<Cell> {
   List.filled_by(beats.size + 1, missing => Cell {
