@@ -1,8 +1,12 @@
 import cli
 import io
+import printf
 import system
 import ./input { BadLine }
 import ./lexicon { Lexicon, Source }
+import ./report { Report }
+import ./reviews
+import ./verses
 import ./word_lists
 
 // Checks the rhythm and rhyme of verses against a pronouncing dictionary.
@@ -13,7 +17,8 @@ data Options {
 }
 
 type Command =
-  | merge  // print the merged word list
+  | check(verses: List<cli.FileOrDash>)  // check the verses in these files, or standard input
+  | merge                                // print the merged word list
 
 Options is cli.Cli {
   dictionary as "-d --dictionary", house as "-H --house", command as "COMMAND"
@@ -21,6 +26,7 @@ Options is cli.Cli {
 
 type BadFile { name: Text, line: BadLine }
 
+const exit_faults: u8 = 1
 const exit_trouble: u8 = 2
 
 fn merge_file(edit merged: Lexicon, file: cli.File, source: Source) {
@@ -30,12 +36,31 @@ fn merge_file(edit merged: Lexicon, file: cli.File, source: Source) {
   }
 }
 
+// Reads standard input if there's no path.
+fn check_file(edit report: Report, name: Str, path: Path?, merged: Lexicon) {
+  contents = io.reader_or_stdin(path).read_all()
+  found = verses.parse(contents) catch line { fail BadFile { name, line } }
+  for verse in found {
+    report.add(printf.replace_control_chars(name), verse, reviews.review(verse, merged))
+  }
+}
+
+fn check(files: [cli.FileOrDash], merged: Lexicon) -> u8 {
+  var report = Report.new()
+  if files.is_empty() { check_file(edit report, "-", none, merged) }
+  for file in files { check_file(edit report, file.text(), file.path(), merged) }
+
+  io.write_stdout(report.text())
+  if report.is_clean() { 0 } else { exit_faults }
+}
+
 fn run(options: Options) -> u8 {
   var merged = Lexicon.new()
   merge_file(edit merged, options.dictionary, :dictionary)
   if options.house is some(house) { merge_file(edit merged, house, :house) }
 
   match options.command {
+    :check(files) => check(files, merged)
     :merge => {
       io.write_stdout(word_lists.format(merged))
       0

@@ -1,7 +1,10 @@
 // These tests run the real main on a simulated machine.
 import server/scenarios { CommandResult, run_command, write_file }
+import ./samples
 
-fn with_tool(scene: fn()) { scenarios.run(main, autostart: false, scene) }
+fn with_tool(scene: fn()) {
+  scenarios.run(main, autostart: false, files: [("cmu", samples.dictionary)], scene)
+}
 
 test "merge prints both lists as one" with scenarios {
   with_tool(() => {
@@ -24,5 +27,99 @@ test "a word list that can't be read stops the command" with scenarios {
     expect run_command("merge -d words --house gone")
       == CommandResult { exit_code: 2, stderr: "verse: gone: no such file or folder\n" }
     expect run_command("merge").exit_code == 2
+  })
+}
+
+test "check prints the stresses, and any alternate that it chose" with scenarios {
+  with_tool(() => {
+    expect run_command("check -d cmu", input: "@ 101010 X Gift\nEvery birthday present!")
+      == CommandResult {
+        stdout: """
+          -:1: Gift
+              2  Every  birthday  present
+                 10     12        10
+                 say "Every" as EH1 V R IY0
+
+          1 line: 0 stumbles, 0 unknown words
+
+          """,
+      }
+  })
+}
+
+test "check shows where each kind of stumble is" with scenarios {
+  with_tool(() => {
+    write_file("one", "@ 0101 X\nHappy, hmm, happy\nthe happy, the cat")
+    write_file("two", "@ 01010/0111/000 X\nhappy peasant\nthe happy cat\npotato")
+    expect run_command("check -d cmu one two") == CommandResult {
+      exit_code: 1,
+      stdout: """
+        one:1: untitled
+            2  Happy  hmm  happy
+               10     -    10
+               ^                  ^
+               stumble: syllable 1 of "Happy" has no beat to fall on
+               stumble: strong beat 4 needs a syllable at the end of the line
+            3  the  happy  the  cat
+               0    10     0    1
+                           ^
+               stumble: "the" has no beat to fall on
+
+        two:1: untitled
+            2  happy  peasant
+               10     10
+               ^
+               stumble: weak beat 1 needs a syllable before syllable 1 of "happy"
+            3  the  happy  cat
+               0    10     1
+                     ^
+               stumble: syllable 2 of "happy" is unstressed, but falls on strong beat 3
+            4  potato
+               012
+                ^
+               stumble: syllable 2 of "potato" is stressed, but falls on weak beat 2
+
+        5 lines: 6 stumbles, 0 unknown words
+
+        """,
+    }
+  })
+}
+
+test "an unknown word gets one blank entry, which the house can fill in" with scenarios {
+  with_tool(() => {
+    write_file("card", "@ 101 X\nZorp, the cat\nthe happy ZORP")
+    expect run_command("check -d cmu card") == CommandResult {
+      exit_code: 1,
+      stdout: """
+        card:1: untitled
+            2  Zorp  the  cat
+               ?     0    1
+               rhythm not checked: the line has an unknown word
+            3  the  happy  ZORP
+               0    10     ?
+               rhythm not checked: the line has an unknown word
+
+        2 lines: 0 stumbles, 1 unknown word
+
+        ;;; Copy these to your house list, and add their sounds.
+        zorp
+
+        """,
+    }
+
+    write_file("house", "zorp\n")
+    expect run_command("check -d cmu -H house card") == run_command("check -d cmu card")
+    write_file("house", "zorp  Z AO1 R P\n")
+    expect run_command("check -d cmu -H house card").stdout
+      .ends_with("1 stumble, 0 unknown words\n")
+  })
+}
+
+test "a bad verse file stops the command before anything is printed" with scenarios {
+  with_tool(() => {
+    write_file("good", "@ 1 X\ncat")
+    expect run_command("check -d cmu good -", input: "@ 1 X\ncat\n@ 1 X")
+      == CommandResult { exit_code: 2, stderr: "verse: -:3: the verse has no lines\n" }
   })
 }

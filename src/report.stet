@@ -1,0 +1,130 @@
+// Writes what the check command prints.
+import unicode
+import ./reviews { LineReview, SaidWord }
+import ./rhythm { Beat, Stumble }
+import ./spelling
+import ./verses { Verse }
+
+pub type Report { body: Text, lines: Int, stumbles: Int, unknown: Set<Text> }
+
+pub fn Report.new() -> Report { Report { body: "", lines: 0, stumbles: 0, unknown: Set() } }
+
+pub fn Report.is_clean(self) -> Bool { @stumbles == 0 and @unknown.is_empty() }
+
+pub fn Report.add(edit self, file_name: Str, verse: Verse, lines: [LineReview]) {
+  title = if verse.title.is_empty() { "untitled" } else { verse.title }
+  @body.add("{file_name}:{verse.header_number}: {title}\n")
+  for review in lines {
+    @body.add(format_line(review))
+    @lines += 1
+    if review.stumbles is some(found) { @stumbles += found.size }
+    for word in review.words {
+      if word.pronunciation is none { @unknown.add(spelling.key(word.text)) }
+    }
+  }
+
+  @body.add("\n")
+}
+
+pub fn Report.text(self) -> Text {
+  counts = [
+    @stumbles.with_noun("stumble", "stumbles"),
+    @unknown.size.with_noun("unknown word", "unknown words"),
+  ]
+
+  var text = "{@body}{@lines.with_noun("line", "lines")}: {counts.join(", ")}\n"
+  if not @unknown.is_empty() {
+    text.add("\n;;; Copy these to your house list, and add their sounds.\n")
+    for key in @unknown { text.add("{key}\n") }
+  }
+
+  text
+}
+
+// The line's number takes up this margin.
+const margin = "       "
+
+fn format_line(review: LineReview) -> Text {
+  places = places_of(review.words)
+  var rows: List<List<Text>> = [
+    review.words.map(word => word.text),
+    review.words.map(word => stress_digits(word)),
+  ]
+  var notes = List<Text>()
+  for word in review.words {
+    if word.is_alternate and word.pronunciation is some(said) {
+      notes.push("say \"{word.text}\" as {said.text()}")
+    }
+  }
+
+  if review.stumbles is some(found) {
+    if not found.is_empty() { rows.push(carets(found, places, review.words.size)) }
+    for stumble in found { notes.push("stumble: {describe(stumble, review, places)}") }
+  } else {
+    notes.push("rhythm not checked: the line has an unknown word")
+  }
+
+  var text = ""
+  for at, row in unicode.format_table(rows, []).lines().map(row => "{row}") + notes {
+    start = if at == 0 { "{review.line.number}  ".pad_start(margin.size) } else { margin }
+    text.add("{"{start}{row}".trim_end()}\n")
+  }
+
+  text
+}
+
+fn stress_digits(word: SaidWord) -> Text {
+  syllables = word.syllables() else return "?"
+  if syllables.is_empty() { "-" } else { syllables.map(each => each.stress.digit).join("") }
+}
+
+// Which word a syllable is in, and which of its syllables it is.
+type Place { word: Int, syllable: Int }
+
+fn places_of(said: [SaidWord]) -> List<Place> {
+  var places = List<Place>()
+  for at, word in said {
+    if word.syllables() is some(syllables) {
+      for syllable in 0..syllables.size { places.push(Place { word: at, syllable }) }
+    }
+  }
+
+  places
+}
+
+// Returns a cell for each word, and one for the end of the line.
+fn carets(found: [Stumble], places: [Place], word_count: Size) -> List<Text> {
+  var cells = List.filled(word_count + 1, Text())
+  for stumble in found {
+    at = match stumble {
+      :clash(at, _) | :extra(at) | :missing(at, _) => at
+    }
+
+    place = places.get(at) else Place { word: word_count, syllable: 0 }
+    cells[place.word] = cells[place.word].pad_end(place.syllable).first_bytes(place.syllable) + "^"
+  }
+
+  cells
+}
+
+fn describe(stumble: Stumble, review: LineReview, places: [Place]) -> Text {
+  beats = review.line.beats
+  match stumble {
+    :clash(at, beat) => {
+      stress = if beats[beat] == :weak { "stressed" } else { "unstressed" }
+      "{name_place(places[at], review.words)} is {stress}, but falls on {name_beat(beats, beat)}"
+    }
+    :extra(at) => "{name_place(places[at], review.words)} has no beat to fall on"
+    :missing(next, beat) if next < places.size =>
+      "{name_beat(beats, beat)} needs a syllable before {name_place(places[next], review.words)}"
+    :missing(_, beat) => "{name_beat(beats, beat)} needs a syllable at the end of the line"
+  }
+}
+
+fn name_beat(beats: [Beat], at: Int) -> Text { "{beats[at].name} beat {at + 1}" }
+
+fn name_place(place: Place, said: [SaidWord]) -> Text {
+  word = said[place.word]
+  if word.syllables()?.size == 1 { return "\"{word.text}\"" }
+  "syllable {place.syllable + 1} of \"{word.text}\""
+}
