@@ -61,6 +61,16 @@ pub fn Cost.plus(self, other: Cost) -> Cost {
   }
 }
 
+pub fn Cost.minus(self, other: Cost) -> Cost {
+  Cost {
+    stumbles: @stumbles - other.stumbles,
+    from_dictionary: @from_dictionary - other.from_dictionary,
+    gaps: @gaps - other.gaps,
+    bends: @bends - other.bends,
+    rank: @rank - other.rank,
+  }
+}
+
 const gap_cost = Cost { stumbles: 1, gaps: 1 }
 
 fn cost_on_beat(syllable: Syllable, beat: Beat) -> Cost {

@@ -1,0 +1,66 @@
+// Chooses the sounds that a group of lines will rhyme on.
+import ./pronunciations { Pronunciation }
+import ./readings { Reading }
+import ./rhythm { Beat, Cost }
+import ./words { Word }
+
+// The names of a word's sounds, from a stressed vowel to the end.
+pub type Ending = List<Text>
+
+// A rhyme begins at a word's main stress, or at a secondary one after it. So "birthday" rhymes with
+// both "earthday" and "day".
+pub fn endings(pronunciation: Pronunciation) -> List<Ending> {
+  sounds = pronunciation.sounds
+  start = sounds.find_last_where(sound => sound.stress == :primary)
+    else sounds.find_last_where(sound => sound.stress == :secondary)
+    else sounds.find_last_where(sound => sound.stress == :unstressed)
+    else 0
+
+  var found = List<Ending>()
+  for at in start..sounds.size {
+    if at == start or sounds[at].stress == :secondary {
+      found.push(sounds[at..].map(sound => sound.name))
+    }
+  }
+
+  found
+}
+
+// A reading with the endings of its last word. It has none if that word is unknown.
+pub data Candidate { reading: Reading, endings: List<Ending> }
+
+// Returns the readings that suit the rhythm best, cheapest first.
+pub fn candidates(line: [Word], beats: [Beat]) -> List<Candidate> {
+  readings.best(line, beats).sorted_by(reading => reading.cost).map(reading => {
+    if line.last() is some(last) and not last.entry.is_unknown() {
+      Candidate {
+        reading,
+        endings: endings(last.entry.alternates()[reading.choices[line.size - 1]]),
+      }
+    } else {
+      Candidate { reading, endings: [] }
+    }
+  })
+}
+
+// How many lines can have an ending, and what that costs beyond their cheapest readings.
+type Support { lines: Int = 0, cost: Cost = Cost {} }
+
+// Returns the ending that the most lines can share, given each line's candidates. A tie goes to the
+// cheaper ending, and then to the earlier line's.
+pub fn best_ending(lines: [List<Candidate>]) -> Ending? {
+  var supports = Map<Ending, Support>()
+  for line in lines {
+    var counted = Set<Ending>()
+    for candidate in line {
+      for ending in candidate.endings {
+        if not counted.add(ending) { continue }
+        edit support = supports.get_or_insert(ending, Support {})
+        support.lines += 1
+        support.cost = support.cost.plus(candidate.reading.cost.minus(line[0].reading.cost))
+      }
+    }
+  }
+
+  supports.entry_list().min_by(entry => (-entry.value.lines, entry.value.cost))?.key
+}
