@@ -36,11 +36,11 @@ test "check prints the stresses, and any alternate that it chose" with scenarios
       == CommandResult {
         stdout: """
           -:1: Gift
-              2  Every  birthday  present
-                 10     12        10
-                 say "Every" as EH1 V R IY0
+              2 -  Every  birthday  present
+                   10     12        10
+                   say "Every" as EH1 V R IY0
 
-          1 line: 0 stumbles, 0 unknown words
+          1 line: 0 stumbles, 0 missed rhymes, 0 unknown words
 
           """,
       }
@@ -55,31 +55,31 @@ test "check shows where each kind of stumble is" with scenarios {
       exit_code: 1,
       stdout: """
         one:1: untitled
-            2  Happy  hmm  happy
-               10     -    10
-               ^                  ^
-               stumble: syllable 1 of "Happy" has no beat to fall on
-               stumble: strong beat 4 needs a syllable at the end of the line
-            3  the  happy  the  cat
-               0    10     0    1
-                           ^
-               stumble: "the" has no beat to fall on
+            2 -  Happy  hmm  happy
+                 10     -    10
+                 ^                  ^
+                 stumble: syllable 1 of "Happy" has no beat to fall on
+                 stumble: strong beat 4 needs a syllable at the end of the line
+            3 -  the  happy  the  cat
+                 0    10     0    1
+                             ^
+                 stumble: "the" has no beat to fall on
 
         two:1: untitled
-            2  happy  peasant
-               10     10
-               ^
-               stumble: weak beat 1 needs a syllable before syllable 1 of "happy"
-            3  the  happy  cat
-               0    10     1
-                     ^
-               stumble: syllable 2 of "happy" is unstressed, but falls on strong beat 3
-            4  potato
-               012
-                ^
-               stumble: syllable 2 of "potato" is stressed, but falls on weak beat 2
+            2 -  happy  peasant
+                 10     10
+                 ^
+                 stumble: weak beat 1 needs a syllable before syllable 1 of "happy"
+            3 -  the  happy  cat
+                 0    10     1
+                       ^
+                 stumble: syllable 2 of "happy" is unstressed, but falls on strong beat 3
+            4 -  potato
+                 012
+                  ^
+                 stumble: syllable 2 of "potato" is stressed, but falls on weak beat 2
 
-        5 lines: 6 stumbles, 0 unknown words
+        5 lines: 6 stumbles, 0 missed rhymes, 0 unknown words
 
         """,
     }
@@ -93,14 +93,14 @@ test "an unknown word gets one blank entry, which the house can fill in" with sc
       exit_code: 1,
       stdout: """
         card:1: untitled
-            2  Zorp  the  cat
-               ?     0    1
-               rhythm not checked: the line has an unknown word
-            3  the  happy  ZORP
-               0    10     ?
-               rhythm not checked: the line has an unknown word
+            2 -  Zorp  the  cat
+                 ?     0    1
+                 rhythm not checked: the line has an unknown word
+            3 -  the  happy  ZORP
+                 0    10     ?
+                 rhythm not checked: the line has an unknown word
 
-        2 lines: 0 stumbles, 1 unknown word
+        2 lines: 0 stumbles, 0 missed rhymes, 1 unknown word
 
         ;;; Copy these to your house list, and add their sounds.
         zorp
@@ -112,7 +112,7 @@ test "an unknown word gets one blank entry, which the house can fill in" with sc
     expect run_command("check -d cmu -H house card") == run_command("check -d cmu card")
     write_file("house", "zorp  Z AO1 R P\n")
     expect run_command("check -d cmu -H house card").stdout
-      .ends_with("1 stumble, 0 unknown words\n")
+      .ends_with("1 stumble, 0 missed rhymes, 0 unknown words\n")
   })
 }
 
@@ -121,5 +121,36 @@ test "a bad verse file stops the command before anything is printed" with scenar
     write_file("good", "@ 1 X\ncat")
     expect run_command("check -d cmu good -", input: "@ 1 X\ncat\n@ 1 X")
       == CommandResult { exit_code: 2, stderr: "verse: -:3: the verse has no lines\n" }
+  })
+}
+
+test "check reports rhymes that are missed or can't be checked" with scenarios {
+  with_tool(() => {
+    expect run_command("check -d cmu", input: "@ 1 AA\ncat\nhat").exit_code == 0
+    expect run_command("check -d cmu", input: "@ 1 AA\ncat\ndog").exit_code == 1
+    expect run_command("check -d cmu", input: "@ 1 AABAB\nread\nseed\ncat\ndog\n40").stdout == """
+      -:1: untitled
+          2 A  read
+               1
+               say "read" as R IY1 D
+          3 A  seed
+               1
+          4 B  cat
+               1
+               rhyme not checked: it takes two lines that end in known words
+          5 A  dog
+               1
+               missed rhyme: "dog" (D AO1 G) lacks the rhyme IY D of "read" on line 2
+          6 B  40
+               ?
+               rhythm not checked: the line has an unknown word
+               rhyme not checked: it takes two lines that end in known words
+
+      5 lines: 0 stumbles, 1 missed rhyme, 1 unknown word
+
+      ;;; Copy these to your house list, and add their sounds.
+      40
+
+      """
   })
 }

@@ -1,15 +1,19 @@
 // Writes what the check command prints.
 import unicode
-import ./reviews { LineReview, SaidWord }
+import ./reviews { LineReview, SaidWord, Target }
 import ./rhythm { Beat, Stumble }
 import ./spelling
 import ./verses { Verse }
 
-pub type Report { body: Text, lines: Int, stumbles: Int, unknown: Set<Text> }
+pub type Report { body: Text, lines: Int, stumbles: Int, missed_rhymes: Int, unknown: Set<Text> }
 
-pub fn Report.new() -> Report { Report { body: "", lines: 0, stumbles: 0, unknown: Set() } }
+pub fn Report.new() -> Report {
+  Report { body: "", lines: 0, stumbles: 0, missed_rhymes: 0, unknown: Set() }
+}
 
-pub fn Report.is_clean(self) -> Bool { @stumbles == 0 and @unknown.is_empty() }
+pub fn Report.is_clean(self) -> Bool {
+  @stumbles == 0 and @missed_rhymes == 0 and @unknown.is_empty()
+}
 
 pub fn Report.add(edit self, file_name: Str, verse: Verse, lines: [LineReview]) {
   title = if verse.title.is_empty() { "untitled" } else { verse.title }
@@ -18,6 +22,7 @@ pub fn Report.add(edit self, file_name: Str, verse: Verse, lines: [LineReview]) 
     @body.add(format_line(review))
     @lines += 1
     if review.stumbles is some(found) { @stumbles += found.size }
+    if review.rhyme is :missed(_) { @missed_rhymes += 1 }
     for word in review.words {
       if word.pronunciation is none { @unknown.add(spelling.key(word.text)) }
     }
@@ -29,6 +34,7 @@ pub fn Report.add(edit self, file_name: Str, verse: Verse, lines: [LineReview]) 
 pub fn Report.text(self) -> Text {
   counts = [
     @stumbles.with_noun("stumble", "stumbles"),
+    @missed_rhymes.with_noun("missed rhyme", "missed rhymes"),
     @unknown.size.with_noun("unknown word", "unknown words"),
   ]
 
@@ -41,36 +47,55 @@ pub fn Report.text(self) -> Text {
   text
 }
 
-// The line's number takes up this margin.
-const margin = "       "
-
 fn format_line(review: LineReview) -> Text {
   places = places_of(review.words)
   var rows: List<List<Text>> = [
     review.words.map(word => word.text),
     review.words.map(word => stress_digits(word)),
   ]
-  var notes = List<Text>()
-  for word in review.words {
-    if word.is_alternate and word.pronunciation is some(said) {
-      notes.push("say \"{word.text}\" as {said.text()}")
-    }
+  if review.stumbles is some(found) and not found.is_empty() {
+    rows.push(carets(found, places, review.words.size))
   }
 
-  if review.stumbles is some(found) {
-    if not found.is_empty() { rows.push(carets(found, places, review.words.size)) }
-    for stumble in found { notes.push("stumble: {describe(stumble, review, places)}") }
-  } else {
-    notes.push("rhythm not checked: the line has an unknown word")
-  }
-
+  label = "{review.line.number} {review.line.group?.letter else '-'}  ".pad_start(9)
   var text = ""
-  for at, row in unicode.format_table(rows, []).lines().map(row => "{row}") + notes {
-    start = if at == 0 { "{review.line.number}  ".pad_start(margin.size) } else { margin }
-    text.add("{"{start}{row}".trim_end()}\n")
+  for at, row in unicode.format_table(rows, []).lines().map(row => "{row}")
+      + notes(review, places) {
+    margin = if at == 0 { label } else { " ".repeat(label.size) }
+    text.add("{(margin + row).trim_end()}\n")
   }
 
   text
+}
+
+fn notes(review: LineReview, places: [Place]) -> List<Text> {
+  var found = List<Text>()
+  for word in review.words {
+    if word.is_alternate and word.pronunciation is some(said) {
+      found.push("say \"{word.text}\" as {said.text()}")
+    }
+  }
+
+  if review.stumbles is some(stumbles) {
+    for stumble in stumbles { found.push("stumble: {describe(stumble, review, places)}") }
+  } else {
+    found.push("rhythm not checked: the line has an unknown word")
+  }
+
+  match review.rhyme {
+    :not_needed | :kept(_) => {}
+    :unchecked => found.push("rhyme not checked: it takes two lines that end in known words")
+    :missed(target) => found.push("missed rhyme: {describe_miss(review.words, target)}")
+  }
+
+  found
+}
+
+fn describe_miss(said: [SaidWord], target: Target) -> Text {
+  last = said[said.size - 1]
+  sounds = last.pronunciation else panic("only a known word can miss a rhyme")
+  "\"{last.text}\" ({sounds.text()}) lacks the rhyme {target.ending.join(" ")}"
+    + " of \"{target.word}\" on line {target.line_number}"
 }
 
 fn stress_digits(word: SaidWord) -> Text {

@@ -1,0 +1,59 @@
+import ./samples
+
+fn reviewed(text: Str, house: Str = "") -> List<LineReview> {
+  review(verses.parse(text)[0], samples.merged(house))
+}
+
+fn last_sounds(line: LineReview) -> Text? {
+  line.words.last()?.pronunciation.map(each => each.text())
+}
+
+fn verdicts(lines: [LineReview]) -> Text {
+  lines
+    .map(line => match line.rhyme {
+      :not_needed => "free"
+      :unchecked => "unchecked"
+      :kept(_) => "kept"
+      :missed(target) => "missed:{target.word}"
+    })
+    .join(" ")
+}
+
+test "the rhyme chooses among pronunciations that fit the beat" {
+  lines = reviewed("@ 01 AA\nI read\nthe seed")
+  expect verdicts(lines) == "kept kept" and last_sounds(lines[0]) == "R IY1 D"
+}
+
+test "a word can't be said one way for the beat and another for the rhyme" {
+  lines = reviewed("@ 010 AA\nthe peasant\nthe present")
+  expect verdicts(lines) == "kept kept" and lines[1].stumbles == []
+
+  torn = reviewed("@ 01/010 AA\nI went\nthe present")
+  expect verdicts(torn) == "kept missed:went" and torn[1].stumbles == []
+  expect last_sounds(torn[1]) == "P R EH1 Z AH0 N T"
+}
+
+test "a word can't be said two ways for two of its partners" {
+  expect verdicts(reviewed("@ 1 AAA\nred\nread\nseed")) == "kept kept missed:red"
+}
+
+test "the odd line out is the one that's faulted" {
+  expect verdicts(reviewed("@ 1 AAA\ndog\ncat\nhat")) == "missed:cat kept kept"
+}
+
+test "lines rhyme only within their letter and their stanza" {
+  expect verdicts(reviewed("@ 1 ABXXA\ncat\ndog\nday\nred\nhat")) == "kept free free free kept"
+  expect verdicts(reviewed("@ 1 AA\ncat\nhat\nred\nread")) == "kept kept kept kept"
+}
+
+test "the house's pronunciation is used unless it would lose the rhyme" {
+  house = "tomato  T AH0 M AA1 T OW0"
+  expect last_sounds(reviewed("@ 010 AA\ntomato\ntomato", house)[0]) == "T AH0 M AA1 T OW0"
+  expect last_sounds(reviewed("@ 010 AA\ntomato\npotato", house)[0]) == "T AH0 M EY1 T OW2"
+}
+
+test "a rhyme is unchecked only if a last word is unknown" {
+  expect verdicts(reviewed("@ 1 AA\nzorp read\nseed")) == "kept kept"
+  expect verdicts(reviewed("@ 1 AA\ncat\n{each("zorp", "...")}")) == "unchecked unchecked"
+  expect verdicts(reviewed("@ 1 AAA\nzorp\ncat\ndog")) == "unchecked kept missed:cat"
+}
