@@ -1,5 +1,5 @@
 // Chooses the sounds that a group of lines will rhyme on.
-import ./pronunciations { Pronunciation }
+import ./pronunciations { Pronunciation, Sound }
 import ./readings { Reading }
 import ./rhythm { Beat, Cost }
 import ./words { Word }
@@ -7,9 +7,21 @@ import ./words { Word }
 // The names of a word's sounds, from a stressed vowel to the end.
 pub type Ending = List<Text>
 
+// An ending is really how the word ends, and it begins with a stressed vowel if the word has one.
+spec fn is_rhyming_part(ending: [Text], sounds: [Sound]) -> Bool {
+  start = sounds.size - ending.size
+  0 <= start < sounds.size
+    and (every at in 0..ending.size { ending[at] == sounds[start + at].name })
+    and (is_stressed(sounds[start]) or not sounds.any(sound => is_stressed(sound)))
+}
+
+spec fn is_stressed(sound: Sound) -> Bool { sound.stress == :primary or sound.stress == :secondary }
+
 // A rhyme begins at a word's main stress, or at a secondary one after it. So "birthday" rhymes with
 // both "earthday" and "day".
 pub fn endings(pronunciation: Pronunciation) -> List<Ending> {
+  claim every ending in result { is_rhyming_part(ending, pronunciation.sounds) }
+
   sounds = pronunciation.sounds
   start = sounds.find_last_where(sound => sound.stress == :primary)
     else sounds.find_last_where(sound => sound.stress == :secondary)
