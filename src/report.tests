@@ -1,0 +1,39 @@
+import ./lexicon { Lexicon }
+import ./samples
+
+fn report_on(contents: [u8], merged: Lexicon) -> Report {
+  var report = Report.new()
+  for verse in verses.parse(contents) { report.add("card", verse, reviews.review(verse, merged)) }
+  report
+}
+
+// Fills in each blank entry that's printed, and expects that no word is then unknown.
+fn check_blanks(text: Str) {
+  card = "@ 01 X\nthe {text.replace("\n", " ")}"
+  printed = report_on(card, samples.merged()).text() catch _ { return }
+  (_, some(blanks)) = printed.cut_text("add their sounds.\n") else return
+  house = blanks.lines().map(blank => "{blank}  AH1").join("\n")
+  expect report_on(card, samples.merged(house)).unknown.is_empty()
+}
+
+test "filling in the blank entries makes any words known" (text: Text) { check_blanks(text) }
+
+test "filling in the blank entries makes odd words known" {
+  check_blanks(
+    each("#", "#1", "@", "12", "zorp(2)", "STRAßE", "İz", "’Twas", "a.b.", "x-1,000-y", "👍🏽")
+  )
+}
+
+test "columns line up after accents, and a line with no words can be shown" {
+  expect report_on("@ 1 X\ncafe\u{301} cat\n...", samples.merged("café  K AE0 F EY1")).body
+      .lines()[1..3]
+    == ["    2 -  cafe\u{301}  cat", "         01    1"]
+  expect report_on("@ 1 X\n...", Lexicon.new()).text().contains("needs a syllable at the end")
+}
+
+test "a damaged verse is reported on or refused, and never panics" (position: u16, byte: u8?) {
+  var card = copy "@ 0101/010 AABX Gift\nI read, hmm\n’Tis zorp-seed\nthe présent\n40 & a".bytes
+  at = Int(position) % card.size
+  if byte is some(new) { card[at] = new } else { card.truncate(at) }
+  _ = report_on(card, samples.merged()).text() catch _ { return }
+}

@@ -1,0 +1,34 @@
+#!/bin/sh
+# Runs the built program on a dictionary as large as CMU's, and on very long verses and lines.
+set -e
+
+awk 'BEGIN {
+  for (n = 0; n < 135000; n++) {
+    print "W" n "  K AH0 L EY1 T"
+    if (n % 10 == 0) print "W" n "(1)  K AA1 L AH0 T"
+  }
+}' > dictionary
+awk 'BEGIN { for (n = 0; n < 135000; n += 10) print "w" n "  K AA1 L AH0 T" }' > house
+
+"$PROGRAM" merge -d dictionary -H house > merged
+test "$(wc -l < merged)" -eq 148500
+"$PROGRAM" merge -d merged -H house | cmp - merged
+
+# Every word here has two pronunciations, and only the dictionary's fits.
+awk 'BEGIN {
+  for (n = 0; n < 20000; n++) {
+    if (n % 4 == 0) print "@ 01010101 ABAB"
+    print "w" (n % 13500 * 10) " w10 w20 w30"
+  }
+}' > cards
+"$PROGRAM" check -d dictionary -H house cards > report
+test "$(tail -n 1 report)" = "20,000 lines: 0 stumbles, 0 missed rhymes, 0 unknown words"
+
+# One line has 2^500 readings, and one rhyme has 10,000 lines.
+awk 'BEGIN {
+  printf "@ "; for (n = 0; n < 500; n++) printf "01"; print " X"
+  for (n = 0; n < 500; n++) printf "w10 "; print ""
+  printf "@ 01 "; for (n = 0; n < 10000; n++) printf "A"; print ""
+  for (n = 0; n < 10000; n++) print "w" n
+}' | "$PROGRAM" check -d dictionary -H house > report
+test "$(tail -n 1 report)" = "10,001 lines: 0 stumbles, 0 missed rhymes, 0 unknown words"
