@@ -19,3 +19,29 @@
 5. I'm told of a stumble only if no way of saying the line avoids it, and a line that stumbles is
    never passed.
 6. Lines are passed as rhyming only if they end in the same sounds.
+
+## Other rules that a user would notice
+- The first bad line in any file stops the command, with its file and number, and nothing is printed.
+- Files are UTF-8. A line that isn't is read as Latin-1, and one with a control character is refused.
+- Sounds may be in any alphabet. An ARPAbet vowel with no stress digit is refused, and so is an entry
+  with no digit at all, unless it's all ARPAbet consonants, as "hmm" is. That takes no beat, and its
+  stress is shown as `-`.
+- Variant numbers are only labels. Each list's own order decides, and `merge` numbers them afresh.
+- `merge` sorts by word, prints words in lower case, and leaves out comments and blank entries.
+- A blank house entry doesn't hide the dictionary's pronunciations of that word.
+- Words are matched without regard to case or the style of apostrophe. Accents count.
+- An apostrophe at either end of a word is kept if the word is listed with it, and is otherwise
+  taken for a quotation mark. A final full stop is kept only if the word is unknown without it.
+- A hyphenated word that isn't listed is read as its parts. No other word is worked out from
+  another, not even a plural.
+- Numbers, emoji and symbols such as `&` are words, and are unknown until they're listed.
+- Blank lines don't end a verse. Its number of lines has to be a multiple of its scheme's length,
+  and of its number of patterns.
+- Each use of a word is chosen separately, so "present the present" can have both stresses.
+- If the house doesn't settle a tie, it goes to fewer extra or missing syllables, then to fewer
+  syllables read against their stress, and then to the pronunciations that are listed earlier.
+- In a line with an unknown word, the other words take their first pronunciations. A known last word
+  is still chosen for the rhyme, and checked.
+- Only a line's last word rhymes, and a word rhymes with itself.
+- A rhyme's lines are held to the ending that most of them can share, and the rest are faulted. If
+  no two can share one, the first line with a known last word sets it.
