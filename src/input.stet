@@ -7,10 +7,10 @@ pub data BadLine { number: Int, message: Text }
 // Returns the lines that aren't blank or comments, without the space around them.
 pub fn lines(contents: [u8]) -> List<Line> {
   var found = List<Line>(), number = 0
-  for bytes in (contents.strip_prefix("\u{feff}") else contents).split('\n') {
+  for bytes in contents.split('\n') {
     number += 1
-    text = unicode.trim(decode(bytes))
-    if text.is_empty() or text.starts_with(";;;") { continue }
+    text = unicode.trim_where(decode(bytes), char => is_invisible(char))
+    if text.is_empty() or is_comment(text) { continue }
 
     // Words are printed back, so they mustn't be able to drive the terminal.
     if text.chars.any(char => char != '\t' and char.is_unsafe_to_print()) {
@@ -23,6 +23,11 @@ pub fn lines(contents: [u8]) -> List<Line> {
   found
 }
 
+pub fn is_comment(text: Str) -> Bool { text.starts_with(";;;") }
+
+// This includes a byte-order mark, which can begin any line once files have been joined.
+fn is_invisible(char: Char) -> Bool { char.is_space() or unicode.is_default_ignorable(char) }
+
 // Older releases of the CMU dictionary are in Latin-1.
 fn decode(bytes: [u8]) -> Text {
   if bytes.utf8() is some(text) { text } else { Text.from_latin1(bytes) }
@@ -33,3 +38,4 @@ expect lines("\u{feff}a\r\n\n ;;; note\n\tb c ")
 
 expect lines([0xe9]) == [Line { number: 1, text: "é" }]
 expect lines("a\n\u{1b}[2J") fails BadLine { number: 2, .. }
+expect lines("a\n\u{feff}@ 1 X")[1].text == "@ 1 X"

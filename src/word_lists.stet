@@ -13,7 +13,7 @@ pub fn merge_into(edit merged: Lexicon, contents: [u8], source: Source) {
 fn add_line(edit merged: Lexicon, line: Line, source: Source) {
   fields = unicode.words(line.text)
   key = without_variant(spelling.key(fields[0]))
-  if key.is_empty() or without_variant(key) != key {
+  if key.is_empty() or input.is_comment(key) or without_variant(key) != key {
     fail BadLine { number: line.number, message: "expected a word, and at most one variant number" }
   }
 

@@ -15,6 +15,11 @@ test "comments are skipped, but a word may begin with punctuation" {
     == "#1  W AH1 N\n(paren  P ER0 EH1 N\n;semi  S EH1 M IY0\n"
 }
 
+test "a comment is never taken for a word" {
+  expect merged(" \u{feff};;; K AE1 T") == ""
+  expect merged(";\u{ad};; K AE1 T") fails BadLine { number: 1, .. }
+}
+
 test "a blank entry neither defines a word nor hides it" {
   expect merged("cat K AE1 T", house: "cat\nzorp  # to do\nblip(2)") == "cat  K AE1 T\n"
 }
