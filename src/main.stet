@@ -11,17 +11,19 @@ import ./word_lists
 
 // Checks the rhythm and rhyme of verses against a pronouncing dictionary.
 data Options {
-  dictionary: cli.File,  // the pronouncing dictionary
-  house: cli.File?,      // your own additions, which take priority
+  dictionaries: Dictionaries,   // a pronouncing dictionary, of which one is required
+  house_lists: List<cli.File>,  // your own additions, which take priority
   command: Command,
 }
+
+type Dictionaries = List<cli.File> where it.size > 0, "is required"
 
 type Command =
   | check(verses: List<cli.FileOrDash>)  // check the verses in these files, or standard input
   | merge                                // print the merged word list
 
 Options is cli.Cli {
-  dictionary as "-d --dictionary", house as "-H --house", command as "COMMAND"
+  dictionaries as "-d --dictionary", house_lists as "-H --house", command as "COMMAND"
 }
 
 type BadFile { name: Text, line: BadLine }
@@ -56,8 +58,8 @@ fn check(files: [cli.FileOrDash], merged: Lexicon) -> u8 {
 
 fn run(options: Options) -> u8 {
   var merged = Lexicon.new()
-  merge_file(edit merged, options.dictionary, :dictionary)
-  if options.house is some(house) { merge_file(edit merged, house, :house) }
+  for file in options.dictionaries { merge_file(edit merged, file, :dictionary) }
+  for file in options.house_lists { merge_file(edit merged, file, :house) }
 
   match options.command {
     :check(files) => check(files, merged)

@@ -15,6 +15,32 @@ test "merge prints both lists as one" with scenarios {
   })
 }
 
+test "every list that's named is merged, the house's first and then in order" with scenarios {
+  with_tool(() => {
+    write_file("big", "CAT  K AE1 T\nAUNT  AE1 N T\n")
+    write_file("small", "DOG  D AO1 G\nAUNT  EY1 N T\nCAT  K AE1 T\n")
+    write_file("one", "nana  N AE1 N AH0\naunt  AO1 N T\n")
+    write_file("two", "aunt  AA1 N T\naunt  AO1 N T\n")
+    lists = each("-d big -d small -H one -H two", "-H one -d big --house two --dictionary small")
+    expect run_command("merge {lists}") == CommandResult {
+      stdout: """
+        aunt  AO1 N T
+        aunt(2)  AA1 N T
+        aunt(3)  AE1 N T
+        aunt(4)  EY1 N T
+        cat  K AE1 T
+        dog  D AO1 G
+        nana  N AE1 N AH0
+
+        """,
+    }
+
+    expect run_command("check {lists}", input: "@ 11101 X\ncat dog nana aunt").exit_code == 0
+    expect run_command("merge -d big -H gone -H two").exit_code == 2
+    expect run_command("merge -H one").exit_code == 2
+  })
+}
+
 test "a word list that can't be read stops the command" with scenarios {
   with_tool(() => {
     write_file("words", "cat  K AE1 T\n")
