@@ -9,6 +9,9 @@
 - **How strict is the beat?** Dictionaries mark nearly every one-syllable word as stressed, so an
   exact comparison would fault almost any verse. Here a stressed one-syllable word may take a weak
   beat, and the end of a word such as "happiness" may take a strong one.
+- **May an entry use any alphabet?** The spec names none, so here it may. The price is that some
+  slips look like sounds: the `D` of `VITAMIN D  V AY1 T…`, a misspelled consonant, or a vowel such
+  as `ə` with no digit. Allowing only ARPAbet would catch the last two.
 
 ## Rules that must always hold
 1. A word that's in neither list is never given a syllable count. Its line's rhythm isn't judged,
@@ -26,6 +29,10 @@
 - Sounds may be in any alphabet. An ARPAbet vowel with no stress digit is refused, and so is an entry
   with no digit at all, unless it's all ARPAbet consonants, as "hmm" is. That takes no beat, and its
   stress is shown as `-`.
+- A sound with no digit is a consonant, so it's refused if it has A, E, I, O or U in it, or Y after
+  its first letter. That catches `AHO` for `AH0`, and the `ann` of an entry for `mary ann`.
+- A first sound that has no digit and isn't in capitals is refused as a second word, as in
+  `vitamin d`, if all the others are ARPAbet in capitals.
 - Variant numbers are only labels. Each list's own order decides, and `merge` numbers them afresh.
 - `merge` sorts by word, prints words in lower case, and leaves out comments and blank entries.
 - A blank house entry doesn't hide the dictionary's pronunciations of that word.

@@ -10,23 +10,33 @@ pub table Stress | digit: Str {
 pub data Sound { name: Text, stress: Stress? }
 pub data Pronunciation { sounds: List<Sound> }
 
-pub type SoundError = malformed(Text) | vowel_without_stress(Text) | no_syllables
+pub type SoundError =
+  | malformed(Text)
+  | vowel_without_stress(Text)
+  | not_a_consonant(Text)
+  | second_word(Text)
+  | no_syllables
 
 pub fn SoundError.message(self) -> Text {
   match self {
     :malformed(sound) => "{sound} isn't a sound: expected letters, then 0, 1 or 2 if it's a vowel"
     :vowel_without_stress(vowel) => "the vowel {vowel} needs a stress digit: 0, 1 or 2"
+    :not_a_consonant(sound) =>
+      "{sound} isn't a consonant: a vowel ends in 0, 1 or 2, and an entry is for one word"
+    :second_word(field) => "{field} looks like a second word, since the sounds are in capitals"
     :no_syllables => "none of the sounds has a stress digit"
   }
 }
 
-// Sounds may come from any alphabet. ARPAbet's are listed only to catch a forgotten digit, which
-// would drop a syllable from the word.
+// Sounds may come from any alphabet. ARPAbet's are listed only to catch slips, which would give a
+// word the wrong number of syllables.
 const arpabet_vowels: List<Text> =
   "AA AE AH AO AW AY EH ER EY IH IY OW OY UH UW".words().map(name => "{name}")
 
 const arpabet_consonants: List<Text> =
   "B CH D DH F G HH JH K L M N NG P R S SH T TH V W Y Z ZH".words().map(name => "{name}")
+
+const stress_digits = ascii_set("012")
 
 fn parse_sound(field: Str) -> Sound {
   stress = Stress.all.first_where(each => field.ends_with(each.digit))
@@ -36,6 +46,23 @@ fn parse_sound(field: Str) -> Sound {
   if stress is none and arpabet_vowels.has(name) { fail SoundError.vowel_without_stress(name) }
 
   Sound { name, stress }
+}
+
+// In any alphabet, these letters mean a vowel that has lost its digit, as in AHO for AH0, or a word
+// that isn't a sound at all. A Y is a consonant only at the start.
+fn has_vowel_letter(name: Str) -> Bool {
+  name.bytes.any(byte => byte is 'A' | 'E' | 'I' | 'O' | 'U') or name.bytes[1..].has('Y')
+}
+
+fn is_arpabet_in_capitals(field: Str) -> Bool {
+  arpabet_consonants.has(field) or arpabet_vowels.has(field.trim_chars(stress_digits))
+}
+
+// Only its case tells the "d" of "vitamin d  V AY1 T AH0 M IH0 N D IY1" from a sound.
+fn begins_with_word(fields: [Str]) -> Bool {
+  fields[0] != fields[0].upper_ascii()
+    and not fields[0].bytes.any(byte => byte.is_digit())
+    and fields[1..].all(field => is_arpabet_in_capitals(field))
 }
 
 // Reads one sound from each field.
@@ -48,6 +75,13 @@ pub fn parse(fields: [Str]) -> Pronunciation {
   }
 
   if sounds.all(sound => sound.stress is none) { fail SoundError.no_syllables }
+
+  if sounds.first_where(sound => sound.stress is none and has_vowel_letter(sound.name))
+      is some(odd) {
+    fail SoundError.not_a_consonant(odd.name)
+  }
+
+  if begins_with_word(fields) { fail SoundError.second_word(fields[0]) }
 
   Pronunciation { sounds }
 }

@@ -11,7 +11,10 @@ test "case doesn't make a different pronunciation" {
   expect said("k ae1 t").text() == "K AE1 T"
 }
 
-test "sounds needn't be ARPAbet's" { expect said("k æ1 t").stresses() == [:primary] }
+test "sounds needn't be ARPAbet's" {
+  sounds = each("k æ1 t", "tʃ aɪ1 m", "b I1 N", "j oy1", "y oo1", "L AA1 KH", "Y UW1")
+  expect said(sounds).stresses() == [:primary]
+}
 
 test "a slip that would change the syllable count is refused" {
   expect said("HH AE1 P IY") fails :vowel_without_stress("IY")
@@ -20,4 +23,24 @@ test "a slip that would change the syllable count is refused" {
   expect said("K AE1T") fails :malformed("AE1T")
   expect said("K AE0 1 T") fails :malformed("1")
   expect said("like cat") fails :no_syllables
+}
+
+test "a vowel whose digit was mistyped is refused" {
+  expect said("N AE1 N AHO") fails :not_a_consonant("AHO")
+  expect said("N AEl N AH0") fails :not_a_consonant("AEL")
+  expect said("n æ1 n əO") fails :not_a_consonant("əO")
+}
+
+test "no slip of one key on a vowel's digit loses its syllable" {
+  key = Char(u8(each(33..127)))
+  pronunciation = said("N AE1 N {each(arpabet_vowels)}{key}") catch _ { return }
+  expect pronunciation.stresses().size == 2 and key is '0'..='2'
+}
+
+test "a second word isn't taken for a sound" {
+  expect said("{each("ann", "ANN")} M EH1 R IY0 AE1 N") fails :not_a_consonant("ANN")
+  expect said("LYNN M EH1 R IY0 L IH1 N") fails :not_a_consonant("LYNN")
+  expect said("ann m ɛ1 r i0 æ1 n") fails :not_a_consonant("ANN")
+  expect said("d V AY1 T AH0 M IH0 N D IY1") fails :second_word("d")
+  expect said("Jr JH AA1 N JH UW1 N Y ER0") fails :second_word("Jr")
 }
