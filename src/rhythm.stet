@@ -1,6 +1,8 @@
 // Compares a line's syllables with its beat pattern.
 import ./pronunciations { Pronunciation, Stress }
 
+part proofs/rhythm
+
 pub table Beat | digit: Str {
   weak         | "0"
   strong       | "1"
@@ -87,6 +89,8 @@ fn cost_on_beat(syllable: Syllable, beat: Beat) -> Cost {
 pub data Cell { cost: Cost, choice: Int = 0, first_beat: Int = 0 }
 
 pub fn first_row(beats: [Beat]) -> List<Cell> {
+  claim is_first_row(result, beats)
+
   List.filled_by(beats.size + 1, missing => Cell {
     cost: Cost { stumbles: missing, gaps: missing },
   })
@@ -96,9 +100,21 @@ fn Cell.plus(self, cost: Cost) -> Cell { Cell { ..self, cost: @cost.plus(cost) }
 
 pub fn next_row(row: [Cell], syllable: Syllable, beats: [Beat]) -> List<Cell> {
   require row.size == beats.size + 1
+  claim follows(result, row, syllable, beats)
 
   var next: List<Cell> = [row[0].plus(gap_cost)]
   for at, beat in beats {
+    invariant next.size == at + 1 and is_gap_after(next[0], row[0])
+    invariant every done in 0..at {
+      is_cheapest_step(
+        next[done + 1],
+        row[done],
+        row[done + 1],
+        next[done],
+        clashes(syllable, beats[done]),
+      )
+    }
+
     on_beat = row[at].plus(cost_on_beat(syllable, beat))
     extra = row[at + 1].plus(gap_cost)
     missing = next[at].plus(gap_cost)
@@ -119,24 +135,69 @@ pub spec fn suits(syllable: Syllable, beat: Beat) -> Bool {
   syllable.is_flexible or (syllable.stress == :unstressed) == (beat == :weak)
 }
 
+pub spec fn fits(line: [Syllable], beats: [Beat]) -> Bool {
+  line.size == beats.size and every at in 0..line.size { suits(line[at], beats[at]) }
+}
+
+spec fn clashes(syllable: Syllable, beat: Beat) -> Int {
+  if suits(syllable, beat) { 0 } else { 1 }
+}
+
+// Tries every way to line the syllables up with the beats.
+pub spec fn fewest_stumbles(line: [Syllable], beats: [Beat]) -> Int {
+  claim result >= 0
+  decreases line.size + beats.size
+
+  if line.size == 0 or beats.size == 0 { return line.size + beats.size }
+  earlier_line = line[..line.size - 1]
+  earlier_beats = beats[..beats.size - 1]
+  on_beat = fewest_stumbles(earlier_line, earlier_beats)
+    + clashes(line[line.size - 1], beats[beats.size - 1])
+  extra = fewest_stumbles(earlier_line, beats) + 1
+  missing = fewest_stumbles(line, earlier_beats) + 1
+  min(on_beat, min(extra, missing))
+}
+
+spec fn is_real(stumble: Stumble, line: [Syllable], beats: [Beat]) -> Bool {
+  match stumble {
+    :clash(at, beat) =>
+      0 <= at < line.size and 0 <= beat < beats.size and not suits(line[at], beats[beat])
+    :extra(at) => 0 <= at < line.size
+    :missing(next, beat) => 0 <= next <= line.size and 0 <= beat < beats.size
+  }
+}
+
 // Returns the fewest stumbles that account for the difference, from left to right. A gap that could
 // be in several places is put in the last of them.
 pub fn stumbles(line: [Syllable], beats: [Beat]) -> List<Stumble> {
-  // A line is passed only if it has a suitable syllable for each beat, and no others.
-  claim if result.is_empty() {
-    line.size == beats.size and every at in 0..line.size { suits(line[at], beats[at]) }
-  }
+  // A line is passed just when it has a suitable syllable for each beat, and no others.
+  claim result.is_empty() == fits(line, beats)
+
+  // No way of lining it up has fewer stumbles, and each clash that's reported is a real one.
+  claim result.size == fewest_stumbles(line, beats)
+  claim every stumble in result { is_real(stumble, line, beats) }
 
   var rows: List<List<Cell>> = [first_row(beats)]
-  for at, syllable in line { rows.push(next_row(rows[at], syllable, beats)) }
+  for at, syllable in line {
+    invariant rows.size == at + 1 and is_first_row(rows[0], beats)
+    invariant every done in 0..at { follows(rows[done + 1], rows[done], line[done], beats) }
+
+    rows.push(next_row(rows[at], syllable, beats))
+  }
+
+  proof last_cell_is_fewest(rows, line, beats, line.size, beats.size)
+  proof fits_without_stumbles(line, beats)
+  prove line[..line.size] == line and beats[..beats.size] == beats
 
   // Walk back from the end of the line.
   var found = List<Stumble>(), syllable = line.size, beat = beats.size
   while syllable > 0 or beat > 0 {
     invariant 0 <= syllable <= line.size and 0 <= beat <= beats.size
-    invariant if found.is_empty() {
-      line.size - syllable == beats.size - beat
-        and every at in syllable..line.size { suits(line[at], beats[at + beat - syllable]) }
+    invariant found.size + rows[syllable][beat].cost.stumbles == fewest_stumbles(line, beats)
+    invariant every stumble in found { is_real(stumble, line, beats) }
+
+    prove if syllable > 0 {
+      follows(rows[syllable], rows[syllable - 1], line[syllable - 1], beats)
     }
 
     cost = rows[syllable][beat].cost

@@ -1,0 +1,84 @@
+// Why the rows of the edit distance hold the fewest stumbles.
+part of rhythm
+
+pub spec fn is_first_row(row: [Cell], beats: [Beat]) -> Bool {
+  row.size == beats.size + 1
+    and every at, cell in row { cell.cost.stumbles == at and cell.cost.from_dictionary == 0 }
+}
+
+// Compares a cost with these counts, leaving out the later tie-breaks.
+pub spec fn Cost.is_at_most(self, stumble_count: Int, from_dictionary: Int) -> Bool {
+  @stumbles < stumble_count or (@stumbles == stumble_count and @from_dictionary <= from_dictionary)
+}
+
+spec fn is_step_after(cell: Cell, before: Cell, added: Int) -> Bool {
+  cell.cost.stumbles == before.cost.stumbles + added
+    and cell.cost.from_dictionary == before.cost.from_dictionary
+    and cell.choice == before.choice
+    and cell.first_beat == before.first_beat
+}
+
+spec fn is_gap_after(cell: Cell, before: Cell) -> Bool {
+  is_step_after(cell, before, 1)
+    and cell.cost.gaps == before.cost.gaps + 1
+    and cell.cost.bends == before.cost.bends
+    and cell.cost.rank == before.cost.rank
+}
+
+// The cell comes from one of its three neighbors, and neither of the others would be cheaper.
+spec fn is_cheapest_step(
+  cell: Cell,
+  on_beat: Cell,
+  extra: Cell,
+  missing: Cell,
+  clash: Int,
+) -> Bool {
+  (is_step_after(cell, on_beat, clash) or is_gap_after(cell, extra) or is_gap_after(cell, missing))
+    and cell.cost.is_at_most(on_beat.cost.stumbles + clash, on_beat.cost.from_dictionary)
+    and cell.cost.is_at_most(extra.cost.stumbles + 1, extra.cost.from_dictionary)
+    and cell.cost.is_at_most(missing.cost.stumbles + 1, missing.cost.from_dictionary)
+}
+
+pub spec fn follows(next: [Cell], row: [Cell], syllable: Syllable, beats: [Beat]) -> Bool {
+  next.size == beats.size + 1
+    and row.size == beats.size + 1
+    and is_gap_after(next[0], row[0])
+    and every at in 0..beats.size {
+      is_cheapest_step(next[at + 1], row[at], row[at + 1], next[at], clashes(syllable, beats[at]))
+    }
+}
+
+proof fn last_cell_is_fewest(
+  rows: [List<Cell>],
+  line: [Syllable],
+  beats: [Beat],
+  syllable: Int,
+  beat: Int,
+) {
+  require rows.size == line.size + 1 and is_first_row(rows[0], beats)
+  require every at in 0..line.size { follows(rows[at + 1], rows[at], line[at], beats) }
+  require 0 <= syllable <= line.size and 0 <= beat <= beats.size
+  claim beat < rows[syllable].size
+    and rows[syllable][beat].cost.stumbles == fewest_stumbles(line[..syllable], beats[..beat])
+  decreases syllable + beat
+
+  if syllable > 0 {
+    prove follows(rows[syllable], rows[syllable - 1], line[syllable - 1], beats)
+    last_cell_is_fewest(rows, line, beats, syllable - 1, beat)
+    if beat > 0 {
+      last_cell_is_fewest(rows, line, beats, syllable, beat - 1)
+      last_cell_is_fewest(rows, line, beats, syllable - 1, beat - 1)
+      prove line[..syllable][..syllable - 1] == line[..syllable - 1]
+      prove beats[..beat][..beat - 1] == beats[..beat - 1]
+    }
+  }
+}
+
+pub proof fn fits_without_stumbles(line: [Syllable], beats: [Beat]) {
+  claim fits(line, beats) == (fewest_stumbles(line, beats) == 0)
+  decreases line.size
+
+  if line.size > 0 and beats.size > 0 {
+    fits_without_stumbles(line[..line.size - 1], beats[..beats.size - 1])
+  }
+}
