@@ -26,7 +26,9 @@ pub fn Entry.alternates(self) -> List<Pronunciation> {
   @house + @dictionary
 }
 
-spec fn Entry.has(self, pronunciation: Pronunciation) -> Bool {
+pub spec fn Entry.listed(self) -> [Pronunciation] { @house + @dictionary }
+
+pub spec fn Entry.has(self, pronunciation: Pronunciation) -> Bool {
   @house.has(pronunciation) or @dictionary.has(pronunciation)
 }
 

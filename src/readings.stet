@@ -1,11 +1,34 @@
 // Chooses the pronunciations that best fit a line's beat pattern.
 import ./lexicon { Entry }
-import ./rhythm { Beat, Cell, Cost }
+import ./pronunciations { Pronunciation }
+import ./rhythm { Beat, Cell, Cost, Said, Syllable }
 import ./words { Word }
+
+part proofs/readings
 
 // One way to say a line. Each choice is a position among a word's alternates, and means nothing for
 // an unknown word.
 pub data Reading { choices: List<Int>, cost: Cost }
+
+pub spec fn is_known(line: [Word]) -> Bool {
+  every word in line { word.entry.listed().size > 0 }
+}
+
+// A way to say a line gives each word one of its listed pronunciations.
+pub spec fn is_way(way: [Pronunciation], line: [Word]) -> Bool {
+  way.size == line.size and every at in 0..line.size { line[at].entry.has(way[at]) }
+}
+
+pub spec fn stumbles_in(way: [Pronunciation], beats: [Beat]) -> Int {
+  rhythm.fewest_stumbles(way.flat_map(each => rhythm.syllables_of(each)), beats)
+}
+
+// Counts the words that aren't said the house's way.
+pub spec fn from_dictionary(way: [Pronunciation], line: [Word]) -> Int {
+  if way.size == 0 or way.size > line.size { return 0 }
+  last = way.size - 1
+  from_dictionary(way[..last], line) + if line[last].entry.house.has(way[last]) { 0 } else { 1 }
+}
 
 // Returns the best reading for each pronunciation of the last word that gives the fewest stumbles.
 // The rhyme may choose any of them without harming the rhythm. There's always at least one.
@@ -36,42 +59,101 @@ fn unfitted(line: [Word]) -> List<Reading> {
 
 // Returns the best reading for each pronunciation of the last word.
 fn fitted(line: [Word], beats: [Beat]) -> List<Reading> {
+  proved require is_known(line) and line.size > 0
+  claim result.size == line[line.size - 1].entry.listed().size
+  claim every choice, reading in result { is_best_ending_in(reading, choice, line, beats) }
+
   // rows[n] is for the first n words.
   var rows: List<List<Cell>> = [rhythm.first_row(beats)]
   last = line.size - 1
   for at in 0..last {
-    rows.push(cheapest(rows_after(line[at].entry, rows[at], beats)))
+    invariant rows.size == at + 1 and are_rows(rows, line, beats)
+
+    options = rows_after(line[at].entry, rows[at], beats)
+    row = cheapest(options)
+    proof cheapest_is_word_row(row, options, rows[at], line[at].entry, beats)
+    rows.push(row)
   }
 
-  rows_after(line[last].entry, rows[last], beats).map(row => trace_back(row[beats.size], rows))
+  options = rows_after(line[last].entry, rows[last], beats)
+  found = options.map(row => trace_back(row[beats.size], rows))
+  prove every choice, reading in found { is_best_ending_in(reading, choice, line, beats) } by {
+    traced_is_best(reading, options[choice], choice, rows, line, beats)
+  }
+
+  found
 }
 
 // Returns the row that follows `before` for each of the word's pronunciations.
 fn rows_after(entry: Entry, before: [Cell], beats: [Beat]) -> List<List<Cell>> {
+  proved require before.size == beats.size + 1
+  claim result.size == entry.listed().size
+  claim every choice, row in result { is_row_for(row, before, entry, choice, beats) }
+
   var rows = List<List<Cell>>()
   for choice, pronunciation in entry.alternates() {
-    var row = List.filled_by(before.size, first_beat => Cell {
-      cost: before[first_beat].cost.plus(cost_of_choice(entry, choice)),
-      choice,
-      first_beat,
-    })
+    invariant rows.size == choice
+    invariant every done, row in rows { is_row_for(row, before, entry, done, beats) }
 
-    for syllable in rhythm.syllables(pronunciation) { row = rhythm.next_row(row, syllable, beats) }
-    rows.push(row)
+    rows.push(row_after(entry, choice, rhythm.syllables(pronunciation), before, beats))
   }
 
   rows
 }
 
+fn row_after(
+  entry: Entry,
+  choice: Int,
+  syllables: [Syllable],
+  before: [Cell],
+  beats: [Beat],
+) -> List<Cell> {
+  proved require before.size == beats.size + 1
+  proved require syllables == word_said(entry, choice).syllables
+  claim is_row_for(result, before, entry, choice, beats)
+
+  var row = List.filled_by(before.size, first_beat => Cell {
+    cost: before[first_beat].cost.plus(cost_of_choice(entry, choice)),
+    choice,
+    first_beat,
+  })
+
+  spec whole = word_said(entry, choice)
+  for at, syllable in syllables {
+    invariant adds_word(row, before, Said { ..whole, syllables: syllables[..at] }, choice, beats)
+
+    next = rhythm.next_row(row, syllable, beats)
+    proof add_syllable(
+      next,
+      row,
+      before,
+      Said { ..whole, syllables: syllables[..at] },
+      syllable,
+      choice,
+      beats,
+    )
+    prove syllables[..at + 1] == syllables[..at] + [syllable]
+    row = next
+  }
+
+  row
+}
+
 fn cheapest(rows: [List<Cell>]) -> List<Cell> {
+  claim is_cheapest(result, rows)
+
   List.filled_by(rows[0].size, at => {
     rows.map(row => row[at]).min_by(cell => cell.cost) else panic("there's a row")
   })
 }
 
 fn trace_back(end: Cell, rows: [List<Cell>]) -> Reading {
+  claim result.choices == traced(end, rows) and result.cost == end.cost
+
   var choices = List<Int>(), cell = end
-  for row in reverse rows {
+  for at, row in reverse rows {
+    invariant traced(cell, rows[..at]) + choices.reversed() == traced(end, rows)
+
     choices.push(cell.choice)
     cell = row[cell.first_beat]
   }

@@ -11,7 +11,27 @@ pub table Beat | digit: Str {
 // A flexible syllable can be read against its stress without sounding wrong.
 pub data Syllable { stress: Stress, is_flexible: Bool }
 
+// There's a syllable for each stress digit. Those that can take either beat are a stressed
+// one-syllable word, a secondary stress, and an unstressed syllable of a longer word with no stress
+// beside it.
+pub spec fn syllables_of(pronunciation: Pronunciation) -> [Syllable] {
+  stresses = pronunciation.sounds.filter_map(sound => sound.stress)
+  range_list(0, stresses.size).map(at => Syllable {
+    stress: stresses[at],
+    is_flexible: if stresses.size == 1 {
+      stresses[at] != :unstressed
+    } else {
+      stresses[at] == :secondary
+        or (stresses[at] == :unstressed
+          and (at == 0 or stresses[at - 1] == :unstressed)
+          and (at == stresses.size - 1 or stresses[at + 1] == :unstressed))
+    },
+  })
+}
+
 pub fn syllables(pronunciation: Pronunciation) -> List<Syllable> {
+  claim result == syllables_of(pronunciation)
+
   stresses = pronunciation.stresses()
   List.filled_by(stresses.size, at => Syllable {
     stress: stresses[at],

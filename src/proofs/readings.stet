@@ -1,0 +1,289 @@
+// Why the search finds the best reading. Each cell of a row is no dearer than any way to say the
+// words so far, and its cost pays for the way that's traced back from it.
+part of readings
+
+spec fn word_said(entry: Entry, choice: Int) -> Said {
+  Said {
+    syllables: if entry.listed().get(choice) is some(said) {
+      rhythm.syllables_of(said)
+    } else {
+      []
+    },
+    from_dictionary: if choice < entry.house.size { 0 } else { 1 },
+  }
+}
+
+spec fn way_said(way: [Pronunciation], line: [Word]) -> Said {
+  Said {
+    syllables: way.flat_map(each => rhythm.syllables_of(each)),
+    from_dictionary: from_dictionary(way, line),
+  }
+}
+
+spec fn joined(first: Said, second: Said) -> Said {
+  Said {
+    syllables: first.syllables + second.syllables,
+    from_dictionary: first.from_dictionary + second.from_dictionary,
+  }
+}
+
+spec fn stays_cheap(row: [Cell], before: [Cell], word: Said, beats: [Beat]) -> Bool {
+  every start: Said {
+    if rhythm.is_no_dearer(before, start, beats) {
+      rhythm.is_no_dearer(row, joined(start, word), beats)
+    }
+  }
+}
+
+spec fn adds_word(row: [Cell], before: [Cell], word: Said, choice: Int, beats: [Beat]) -> Bool {
+  row.size == beats.size + 1
+    and (every at, cell in row {
+      cell.choice == choice and rhythm.pays_for(cell, at, before, word, beats)
+    })
+    and stays_cheap(row, before, word, beats)
+}
+
+spec fn is_row_for(row: [Cell], before: [Cell], entry: Entry, choice: Int, beats: [Beat]) -> Bool {
+  adds_word(row, before, word_said(entry, choice), choice, beats)
+}
+
+proof fn add_syllable(
+  next: [Cell],
+  row: [Cell],
+  before: [Cell],
+  word: Said,
+  syllable: Syllable,
+  choice: Int,
+  beats: [Beat],
+) {
+  require rhythm.follows(next, row, syllable, beats) and adds_word(row, before, word, choice, beats)
+  claim adds_word(
+    next,
+    before,
+    Said { ..word, syllables: word.syllables + [syllable] },
+    choice,
+    beats,
+  )
+
+  longer = Said { ..word, syllables: word.syllables + [syllable] }
+  prove every at, cell in next {
+    cell.choice == choice and rhythm.pays_for(cell, at, before, longer, beats)
+  } by {
+    rhythm.still_pays(next, row, before, word, syllable, beats, choice, at)
+  }
+
+  prove every start: Said {
+    if rhythm.is_no_dearer(before, start, beats) {
+      rhythm.is_no_dearer(next, joined(start, longer), beats)
+    }
+  } by {
+    rhythm.stays_no_dearer(next, row, joined(start, word), syllable, beats)
+    prove (start.syllables + word.syllables) + [syllable] == start.syllables + longer.syllables
+  }
+}
+
+spec fn is_cheapest(row: [Cell], options: [List<Cell>]) -> Bool {
+  options.size > 0 and row.size == options[0].size and every at, cell in row {
+    (any option in options { option.get(at) == cell }) and every option in options {
+      at < option.size
+        and cell.cost.is_at_most(option[at].cost.stumbles, option[at].cost.from_dictionary)
+    }
+  }
+}
+
+spec fn is_chosen_cell(cell: Cell, end: Int, before: [Cell], entry: Entry, beats: [Beat]) -> Bool {
+  0 <= cell.choice < entry.listed().size
+    and rhythm.pays_for(cell, end, before, word_said(entry, cell.choice), beats)
+}
+
+spec fn is_word_row(row: [Cell], before: [Cell], entry: Entry, beats: [Beat]) -> Bool {
+  row.size == beats.size + 1
+    and (every at, cell in row { is_chosen_cell(cell, at, before, entry, beats) })
+    and every choice in 0..entry.listed().size {
+      stays_cheap(row, before, word_said(entry, choice), beats)
+    }
+}
+
+proof fn cheapest_is_word_row(
+  row: [Cell],
+  options: [List<Cell>],
+  before: [Cell],
+  entry: Entry,
+  beats: [Beat],
+) {
+  require options.size == entry.listed().size and is_cheapest(row, options)
+  require every choice, option in options { is_row_for(option, before, entry, choice, beats) }
+  claim is_word_row(row, before, entry, beats)
+
+  prove is_row_for(options[0], before, entry, 0, beats)
+  prove every at, cell in row { is_chosen_cell(cell, at, before, entry, beats) }
+  prove every choice in 0..options.size {
+    stays_cheap(row, before, word_said(entry, choice), beats)
+  } by {
+    prove is_row_for(options[choice], before, entry, choice, beats)
+  }
+}
+
+spec fn are_rows(rows: [List<Cell>], line: [Word], beats: [Beat]) -> Bool {
+  0 < rows.size <= line.size
+    and rhythm.is_first_row(rows[0], beats)
+    and every at in 0..rows.size - 1 { is_word_row(rows[at + 1], rows[at], line[at].entry, beats) }
+}
+
+spec fn traced(cell: Cell, rows: [List<Cell>]) -> [Int] {
+  claim result.size == rows.size
+
+  row = rows.last() else return []
+  traced(row.get(cell.first_beat) else cell, rows[..rows.size - 1]) + [cell.choice]
+}
+
+// The pronunciations that some choices stand for, from the start of the line.
+pub spec fn way_of(choices: [Int], line: [Word]) -> [Pronunciation] {
+  range_list(0, choices.size)
+    .map(at => line.get(at)?.entry.listed().get(choices[at]) else Pronunciation { sounds: [] })
+}
+
+pub spec fn are_choices(choices: [Int], line: [Word]) -> Bool {
+  choices.size <= line.size
+    and every at, choice in choices { 0 <= choice < line[at].entry.listed().size }
+}
+
+proof fn one_more_word(way: [Pronunciation], line: [Word], choice: Int) {
+  require 0 < way.size <= line.size
+  require line[way.size - 1].entry.listed().get(choice) == way[way.size - 1]
+  claim way_said(way, line)
+    == joined(way_said(way[..way.size - 1], line), word_said(line[way.size - 1].entry, choice))
+
+  prove way == way[..way.size - 1] + [way[way.size - 1]]
+}
+
+proof fn row_is_no_dearer(rows: [List<Cell>], line: [Word], beats: [Beat], way: [Pronunciation]) {
+  require are_rows(rows, line, beats) and way.size < rows.size
+  require every at in 0..way.size { line[at].entry.has(way[at]) }
+  claim rhythm.is_no_dearer(rows[way.size], way_said(way, line), beats)
+  decreases way.size
+
+  if way.size > 0 {
+    last = way.size - 1
+    row_is_no_dearer(rows, line, beats, way[..last])
+    prove line[last].entry.listed().has(way[last])
+    choice = line[last].entry.listed().find_where(each => each == way[last]) else 0
+    one_more_word(way, line, choice)
+    prove is_word_row(rows[last + 1], rows[last], line[last].entry, beats)
+    prove stays_cheap(rows[last + 1], rows[last], word_said(line[last].entry, choice), beats)
+  }
+}
+
+proof fn cell_pays_for_trace(
+  cell: Cell,
+  end: Int,
+  count: Int,
+  rows: [List<Cell>],
+  line: [Word],
+  beats: [Beat],
+) {
+  require are_rows(rows, line, beats) and 0 < count <= rows.size
+  require is_chosen_cell(cell, end, rows[count - 1], line[count - 1].entry, beats)
+  claim are_choices(traced(cell, rows[..count]), line)
+  claim cell.cost.stumbles >= stumbles_in(way_of(traced(cell, rows[..count]), line), beats[..end])
+  claim cell.cost.from_dictionary
+    == from_dictionary(way_of(traced(cell, rows[..count]), line), line)
+  decreases count
+
+  last = count - 1
+  earlier = rows[last][cell.first_beat]
+  prove rows[..count][..last] == rows[..last]
+  choices = traced(cell, rows[..count])
+  prove choices == traced(earlier, rows[..last]) + [cell.choice]
+  way = way_of(choices, line)
+  prove way[..last] == way_of(traced(earlier, rows[..last]), line)
+  if last > 0 {
+    prove is_word_row(rows[last], rows[last - 1], line[last - 1].entry, beats)
+    cell_pays_for_trace(earlier, cell.first_beat, last, rows, line, beats)
+  }
+
+  one_more_word(way, line, cell.choice)
+  rhythm.parts_add_up(
+    way_said(way[..last], line).syllables,
+    word_said(line[last].entry, cell.choice).syllables,
+    beats,
+    cell.first_beat,
+    end,
+  )
+}
+
+// The reading says the whole line, and has the cost that it says it has.
+pub spec fn is_costed(reading: Reading, line: [Word], beats: [Beat]) -> Bool {
+  reading.choices.size == line.size
+    and are_choices(reading.choices, line)
+    and reading.cost.stumbles == stumbles_in(way_of(reading.choices, line), beats)
+    and reading.cost.from_dictionary == from_dictionary(way_of(reading.choices, line), line)
+}
+
+// No way that says the last word as the reading does is cheaper.
+spec fn is_best_ending_in(reading: Reading, choice: Int, line: [Word], beats: [Beat]) -> Bool {
+  line.size > 0
+    and is_costed(reading, line, beats)
+    and reading.choices[line.size - 1] == choice
+    and every other: Way {
+      if is_way(other.words, line)
+          and line[line.size - 1].entry.listed().get(choice) == other.words[line.size - 1] {
+        reading.cost.is_at_most(stumbles_in(other.words, beats), from_dictionary(other.words, line))
+      }
+    }
+}
+
+pub spec data Way { words: List<Pronunciation> }
+
+proof fn end_is_no_dearer(
+  row: [Cell],
+  choice: Int,
+  rows: [List<Cell>],
+  line: [Word],
+  beats: [Beat],
+  way: [Pronunciation],
+) {
+  require are_rows(rows, line, beats) and rows.size == line.size
+  require is_row_for(row, rows[line.size - 1], line[line.size - 1].entry, choice, beats)
+  require is_way(way, line) and line[line.size - 1].entry.listed().get(choice) == way[line.size - 1]
+  claim row[beats.size].cost.is_at_most(stumbles_in(way, beats), from_dictionary(way, line))
+
+  row_is_no_dearer(rows, line, beats, way[..line.size - 1])
+  one_more_word(way, line, choice)
+  prove rhythm.is_no_dearer(row, way_said(way, line), beats)
+  prove beats[..beats.size] == beats
+}
+
+pub proof fn choices_give_a_way(choices: [Int], line: [Word]) {
+  require choices.size == line.size and are_choices(choices, line)
+  claim is_way(way_of(choices, line), line)
+}
+
+proof fn traced_is_best(
+  reading: Reading,
+  row: [Cell],
+  choice: Int,
+  rows: [List<Cell>],
+  line: [Word],
+  beats: [Beat],
+) {
+  require are_rows(rows, line, beats) and rows.size == line.size
+  require 0 <= choice < line[line.size - 1].entry.listed().size
+  require is_row_for(row, rows[line.size - 1], line[line.size - 1].entry, choice, beats)
+  require reading.choices == traced(row[beats.size], rows) and reading.cost == row[beats.size].cost
+  claim is_best_ending_in(reading, choice, line, beats)
+
+  cell_pays_for_trace(row[beats.size], beats.size, rows.size, rows, line, beats)
+  prove rows[..rows.size] == rows and beats[..beats.size] == beats
+  prove reading.choices[line.size - 1] == choice
+  choices_give_a_way(reading.choices, line)
+  end_is_no_dearer(row, choice, rows, line, beats, way_of(reading.choices, line))
+  prove every other: Way {
+    if is_way(other.words, line)
+        and line[line.size - 1].entry.listed().get(choice) == other.words[line.size - 1] {
+      reading.cost.is_at_most(stumbles_in(other.words, beats), from_dictionary(other.words, line))
+    }
+  } by {
+    end_is_no_dearer(row, choice, rows, line, beats, other.words)
+  }
+}
