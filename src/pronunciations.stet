@@ -8,7 +8,7 @@ pub table Stress | digit: Str {
 }
 
 pub data Sound { name: Text, stress: Stress? }
-pub data Pronunciation { sounds: List<Sound> }
+pub data Pronunciation { sounds: List<Sound> } where sounds.size > 0
 
 pub type SoundError =
   | malformed(Text)
@@ -67,6 +67,8 @@ fn begins_with_word(fields: [Str]) -> Bool {
 
 // Reads one sound from each field.
 pub fn parse(fields: [Str]) -> Pronunciation {
+  require fields.size > 0
+
   sounds = fields.map(field => parse_sound(field))
 
   // A few words, such as "hmm", really have no vowel.

@@ -1,5 +1,5 @@
 // Chooses the sounds that a group of lines will rhyme on.
-import ./pronunciations { Pronunciation, Sound }
+import ./pronunciations { Pronunciation, Sound, Stress }
 import ./readings { Reading }
 import ./rhythm { Beat, Cost }
 import ./words { Word }
@@ -17,10 +17,37 @@ spec fn is_rhyming_part(ending: [Text], sounds: [Sound]) -> Bool {
 
 spec fn is_stressed(sound: Sound) -> Bool { sound.stress == :primary or sound.stress == :secondary }
 
-// A rhyme begins at a word's main stress, or at a secondary one after it. So "birthday" rhymes with
-// both "earthday" and "day".
+spec fn has_stress(sounds: [Sound], from: Int, stress: Stress) -> Bool {
+  any at in 0..sounds.size { at >= from and sounds[at].stress == stress }
+}
+
+// A rhyme begins at a word's last main stress, or at a secondary one after it. So "birthday" rhymes
+// with both "earthday" and "day". A word with no main stress has just one ending, from the last of
+// its strongest vowels, or from its start if it has no vowel.
+spec fn can_begin_rhyme(sounds: [Sound], at: Int) -> Bool {
+  has_main = has_stress(sounds, 0, :primary)
+  is_weak = not has_main and not has_stress(sounds, 0, :secondary)
+  0 <= at < sounds.size and match sounds[at].stress {
+    some(:primary) => not has_stress(sounds, at + 1, :primary)
+    some(:secondary) => not has_stress(sounds, at + 1, :primary)
+      and (has_main or not has_stress(sounds, at + 1, :secondary))
+    some(:unstressed) => is_weak and not has_stress(sounds, at + 1, :unstressed)
+    none => is_weak and not has_stress(sounds, 0, :unstressed) and at == 0
+  }
+}
+
+pub spec fn is_ending(ending: [Text], pronunciation: Pronunciation) -> Bool {
+  start = pronunciation.sounds.size - ending.size
+  can_begin_rhyme(pronunciation.sounds, start)
+    and ending == pronunciation.sounds[start..].map(sound => sound.name)
+}
+
 pub fn endings(pronunciation: Pronunciation) -> List<Ending> {
   claim every ending in result { is_rhyming_part(ending, pronunciation.sounds) }
+
+  // It finds every ending and nothing else, and each word has at least one.
+  claim every ending: Ending { result.has(ending) == is_ending(ending, pronunciation) }
+  claim not result.is_empty()
 
   sounds = pronunciation.sounds
   start = sounds.find_last_where(sound => sound.stress == :primary)
@@ -28,8 +55,19 @@ pub fn endings(pronunciation: Pronunciation) -> List<Ending> {
     else sounds.find_last_where(sound => sound.stress == :unstressed)
     else 0
 
+  prove every at in 0..sounds.size {
+    can_begin_rhyme(sounds, at) == (at == start or (at > start and sounds[at].stress == :secondary))
+  }
+
   var found = List<Ending>()
   for at in start..sounds.size {
+    invariant every ending in found { is_rhyming_part(ending, sounds) }
+    invariant every ending: Ending {
+      found.has(ending) == (is_ending(ending, pronunciation) and sounds.size - ending.size < at)
+    }
+
+    invariant at == start or not found.is_empty()
+
     if at == start or sounds[at].stress == :secondary {
       found.push(sounds[at..].map(sound => sound.name))
     }

@@ -140,7 +140,8 @@ spec fn traced(cell: Cell, rows: [List<Cell>]) -> [Int] {
 // The pronunciations that some choices stand for, from the start of the line.
 pub spec fn way_of(choices: [Int], line: [Word]) -> [Pronunciation] {
   range_list(0, choices.size)
-    .map(at => line.get(at)?.entry.listed().get(choices[at]) else Pronunciation { sounds: [] })
+    .map(at => line.get(at)?.entry.listed().get(choices[at])
+      else Pronunciation { sounds: [pronunciations.Sound { name: "", stress: none }] })
 }
 
 pub spec fn are_choices(choices: [Int], line: [Word]) -> Bool {
