@@ -33,11 +33,32 @@ pub spec fn from_dictionary(way: [Pronunciation], line: [Word]) -> Int {
 // Returns the best reading for each pronunciation of the last word that gives the fewest stumbles.
 // The rhyme may choose any of them without harming the rhythm. There's always at least one.
 pub fn best(line: [Word], beats: [Beat]) -> List<Reading> {
+  claim result.size > 0
+  claim if line.size > 0 and is_known(line) { are_best(result, line, beats) }
+
   if line.is_empty() or line.any(word => word.entry.is_unknown()) { return unfitted(line) }
 
   all = fitted(line, beats)
   fewest = all.map(reading => reading.cost.stumbles).min() else panic("a known word can be said")
-  all.filter(reading => reading.cost.stumbles == fewest)
+  found = all.filter(reading => reading.cost.stumbles == fewest)
+  prove found.size > 0
+  prove every other: Way {
+    if is_way(other.words, line) { is_matched(other.words, found, line, beats) }
+  } by {
+    choice = line[line.size - 1].entry.listed()
+        .find_where(each => each == other.words[line.size - 1])
+      else 0
+    prove line[line.size - 1].entry.listed().has(other.words[line.size - 1])
+    prove is_best_ending_in(all[choice], choice, line, beats)
+    prove all[choice].cost.is_at_most(
+      stumbles_in(other.words, beats),
+      from_dictionary(other.words, line),
+    )
+    prove fewest <= all[choice].cost.stumbles
+    prove if fewest == stumbles_in(other.words, beats) { found.has(all[choice]) }
+  }
+
+  found
 }
 
 fn cost_of_choice(entry: Entry, choice: Int) -> Cost {

@@ -2,10 +2,13 @@
 // from the one pronunciation that each word is then given.
 import ./lexicon { Lexicon }
 import ./pronunciations { Pronunciation }
+import ./readings { Way }
 import ./rhymes { Candidate, Ending }
 import ./rhythm { Beat, Stumble, Syllable }
 import ./verses { RhymeGroup, Verse, VerseLine }
 import ./words { Word }
+
+part proofs/reviews
 
 // An unknown word has no pronunciation. An alternate is any but the word's first.
 pub data SaidWord { text: Text, pronunciation: Pronunciation?, is_alternate: Bool }
@@ -30,28 +33,72 @@ pub type LineReview {
   // An unknown word is never counted, so its line has no verdict on its rhythm.
   claim (@stumbles is none) == @words.any(word => word.pronunciation is none)
 
+  // Otherwise it has the fewest stumbles that these pronunciations allow.
+  claim if @stumbles is some(found) {
+    found.size == readings.stumbles_in(way_in(@words), @line.beats)
+  }
+
 // A line whose pronunciations are still to be chosen.
 type Draft { line: VerseLine, words: List<Word>, candidates: List<Candidate> }
+  claim rhymes.are_candidates(@candidates, @words, @line.beats)
 
 // What a line is asked to rhyme with. It's unknown if fewer than two of its group's lines end in a
 // known word.
 type Goal = nothing | unknown | rhyme(Target)
 
+spec fn way_in(said: [SaidWord]) -> [Pronunciation] { said.filter_map(word => word.pronunciation) }
+
+// A known word is said in one of its listed ways, and an unknown word isn't said at all.
+pub spec fn says(said: [SaidWord], found: [Word]) -> Bool {
+  said.size == found.size and every at, word in found {
+    said[at].text == word.text and match said[at].pronunciation {
+      some(pronunciation) => word.entry.has(pronunciation)
+      none => word.entry.listed().size == 0
+    }
+  }
+}
+
+// The other way has more stumbles. Or it has as many, and doesn't save a missed rhyme, and either
+// loses a kept rhyme or says no more words the house's way.
+spec fn LineReview.is_as_good_as(self, other: [Pronunciation], found: [Word]) -> Bool {
+  reported = @stumbles else return false
+  last = other.last() else return reported.size == readings.stumbles_in(other, @line.beats)
+  if reported.size != readings.stumbles_in(other, @line.beats) {
+    return reported.size < readings.stumbles_in(other, @line.beats)
+  }
+
+  if @rhyme is :missed(target) and rhymes.is_ending(target.ending, last) { return false }
+  if @rhyme is :kept(target) and not rhymes.is_ending(target.ending, last) { return true }
+  readings.from_dictionary(way_in(@words), found) <= readings.from_dictionary(other, found)
+}
+
+spec fn LineReview.is_best(self, found: [Word]) -> Bool {
+  every other: Way {
+    if readings.is_way(other.words, found) { @is_as_good_as(other.words, found) }
+  }
+}
+
 pub fn review(verse: Verse, merged: Lexicon) -> List<LineReview> {
-  drafts = verse.lines.map(line => {
+  // Each line is reviewed, and no other way to say its words is better.
+  claim result.size == verse.lines.size
+  claim every at, line in verse.lines {
     found = words.look_up(line.text, merged)
-    Draft { line, words: found, candidates: rhymes.candidates(found, line.beats) }
-  })
+    result[at].line == line and says(result[at].words, found) and result[at].is_best(found)
+  }
+
+  drafts = verse.lines.map(line => Draft.new(line, merged))
 
   var goals = Map<RhymeGroup?, Goal>()
   for group, members in drafts.group_by(draft => draft.line.group) {
     goals[group] = if group is none { :nothing } else { goal_of(members) }
   }
 
-  drafts.map(draft => {
-    goal = goals[draft.line.group]
-    review_line(draft.line, draft.words, draft.choices_for(goal), goal)
-  })
+  drafts.map(draft => draft.review(goals[draft.line.group]))
+}
+
+fn Draft.new(line: VerseLine, merged: Lexicon) -> Draft {
+  found = words.look_up(line.text, merged)
+  Draft { line, words: found, candidates: rhymes.candidates(found, line.beats) }
 }
 
 fn goal_of(group: [Draft]) -> Goal {
@@ -69,10 +116,20 @@ fn goal_of(group: [Draft]) -> Goal {
   })
 }
 
-// Returns the cheapest choices that meet the goal, or else the cheapest of all.
-fn Draft.choices_for(self, goal: Goal) -> List<Int> {
+// Takes the cheapest candidate that meets the goal, or else the cheapest of all.
+fn Draft.review(self, goal: Goal) -> LineReview {
+  claim result.line == @line and says(result.words, @words) and result.is_best(@words)
+
   at = @candidates.find_where(each => goal is :rhyme(target) and each.endings.has(target.ending))
-  @candidates[at else 0].reading.choices
+    else 0
+  reviewed = review_line(@line, @words, @candidates[at].reading.choices, goal)
+  prove every other: Way {
+    if readings.is_way(other.words, @words) { reviewed.is_as_good_as(other.words, @words) }
+  } by {
+    choice_is_as_good(self, goal, at, reviewed, other.words)
+  }
+
+  reviewed
 }
 
 fn say(word: Word, choice: Int) -> SaidWord {
@@ -86,14 +143,12 @@ fn say(word: Word, choice: Int) -> SaidWord {
 pub fn SaidWord.syllables(self) -> List<Syllable>? { rhythm.syllables(try @pronunciation) }
 
 fn review_line(line: VerseLine, found: [Word], choices: [Int], goal: Goal) -> LineReview {
-  // A known word is said in one of its listed ways, and an unknown word isn't said at all.
-  claim result.words.size == found.size
+  claim result.line == line and says(result.words, found)
   claim every at, word in found {
-    match result.words[at].pronunciation {
-      some(said) => word.entry.house.has(said) or word.entry.dictionary.has(said)
-      none => word.entry.is_unknown()
-    }
+    result.words[at].pronunciation == word.entry.listed().get(choices[at])
   }
+
+  claim is_verdict(result.rhyme, result.words, goal)
 
   // The rhythm is judged just when every word is known.
   claim (result.stumbles is none) == found.any(word => word.entry.is_unknown())
@@ -109,13 +164,22 @@ fn review_line(line: VerseLine, found: [Word], choices: [Int], goal: Goal) -> Li
 
 fn stumbles_of(said: [SaidWord], beats: [Beat]) -> List<Stumble>? {
   claim (result is none) == said.any(word => word.pronunciation is none)
+  claim if result is some(found) { found.size == readings.stumbles_in(way_in(said), beats) }
 
   var syllables = List<Syllable>()
-  for word in said { syllables += try word.syllables() }
+  for at, word in said {
+    invariant every done in said[..at] { done.pronunciation is not none }
+    invariant syllables == way_in(said[..at]).flat_map(each => rhythm.syllables_of(each))
+
+    syllables += try word.syllables()
+  }
+
   rhythm.stumbles(syllables, beats)
 }
 
 fn rhyme_of(said: [SaidWord], goal: Goal) -> Rhyme {
+  claim is_verdict(result, said, goal)
+
   match goal {
     :nothing => :not_needed
     :unknown => :unchecked

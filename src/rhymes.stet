@@ -79,18 +79,58 @@ pub fn endings(pronunciation: Pronunciation) -> List<Ending> {
 // A reading with the endings of its last word. It has none if that word is unknown.
 pub data Candidate { reading: Reading, endings: List<Ending> }
 
+pub spec fn has_its_endings(candidate: Candidate, line: [Word]) -> Bool {
+  match candidate.reading.last_word(line) {
+    some(last) => candidate.endings.size > 0
+      and every ending: Ending { candidate.endings.has(ending) == is_ending(ending, last) }
+    none => candidate.endings.size == 0 and not ends_in_known_word(line)
+  }
+}
+
+pub spec fn ends_in_known_word(line: [Word]) -> Bool {
+  line.last() is some(last) and last.entry.listed().size > 0
+}
+
+pub spec fn are_candidates(found: [Candidate], line: [Word], beats: [Beat]) -> Bool {
+  found.size > 0
+    and (every candidate in found { has_its_endings(candidate, line) })
+    and (every later in 0..found.size {
+      every at in 0..later {
+        found[at].reading.cost.is_at_most(
+          found[later].reading.cost.stumbles,
+          found[later].reading.cost.from_dictionary,
+        )
+      }
+    })
+    and if line.size > 0 and readings.is_known(line) {
+      readings.are_best(found.map(each => each.reading), line, beats)
+    }
+}
+
 // Returns the readings that suit the rhythm best, cheapest first.
 pub fn candidates(line: [Word], beats: [Beat]) -> List<Candidate> {
-  readings.best(line, beats).sorted_by(reading => reading.cost).map(reading => {
-    if line.last() is some(last) and not last.entry.is_unknown() {
-      Candidate {
-        reading,
-        endings: endings(last.entry.alternates()[reading.choices[line.size - 1]]),
-      }
-    } else {
-      Candidate { reading, endings: [] }
-    }
-  })
+  claim are_candidates(result, line, beats)
+
+  best = readings.best(line, beats)
+  spec unsorted = best
+  sorted = best.sorted_by(reading => reading.cost)
+  prove if line.size > 0 and readings.is_known(line) { readings.are_best(sorted, line, beats) } by {
+    readings.order_is_ignored(unsorted, sorted, line, beats)
+  }
+
+  found = sorted.map(reading => with_endings(reading, line))
+  prove found.map(each => each.reading) == sorted
+  found
+}
+
+fn with_endings(reading: Reading, line: [Word]) -> Candidate {
+  claim result.reading == reading and has_its_endings(result, line)
+
+  if line.last() is some(last) and not last.entry.is_unknown() {
+    Candidate { reading, endings: endings(last.entry.alternates()[reading.choices[line.size - 1]]) }
+  } else {
+    Candidate { reading, endings: [] }
+  }
 }
 
 // How many lines can have an ending, and what that costs beyond their cheapest readings.

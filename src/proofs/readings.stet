@@ -288,3 +288,43 @@ proof fn traced_is_best(
     end_is_no_dearer(row, choice, rows, line, beats, other.words)
   }
 }
+
+pub spec fn Reading.last_word(self, line: [Word]) -> Pronunciation? {
+  (try line.last()).entry.listed().get(try @choices.get(line.size - 1))
+}
+
+// The way has no fewer stumbles than the readings. If it has as few, one of them ends as it does,
+// with as many words said the house's way.
+pub spec fn is_matched(
+  way: [Pronunciation],
+  found: [Reading],
+  line: [Word],
+  beats: [Beat],
+) -> Bool {
+  (every reading in found { reading.cost.stumbles <= stumbles_in(way, beats) })
+    and ((every reading in found { reading.cost.stumbles < stumbles_in(way, beats) })
+      or any reading in found {
+        reading.last_word(line) == way.last()
+          and reading.cost.stumbles == stumbles_in(way, beats)
+          and reading.cost.from_dictionary <= from_dictionary(way, line)
+      })
+}
+
+pub spec fn are_best(found: [Reading], line: [Word], beats: [Beat]) -> Bool {
+  (every reading in found { is_costed(reading, line, beats) }) and every other: Way {
+    if is_way(other.words, line) { is_matched(other.words, found, line, beats) }
+  }
+}
+
+pub proof fn order_is_ignored(found: [Reading], sorted: [Reading], line: [Word], beats: [Beat]) {
+  require are_best(found, line, beats) and is_permutation(sorted, found)
+  claim are_best(sorted, line, beats)
+
+  prove every reading in sorted { found.has(reading) }
+  prove every reading in found { sorted.has(reading) }
+  prove every other: Way {
+    if is_way(other.words, line) { is_matched(other.words, sorted, line, beats) }
+  } by {
+    prove is_matched(other.words, found, line, beats)
+  }
+}
