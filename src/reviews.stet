@@ -78,6 +78,28 @@ spec fn LineReview.is_best(self, found: [Word]) -> Bool {
   }
 }
 
+spec fn LineReview.last_word(self) -> Pronunciation? { @words.last()?.pronunciation }
+
+spec fn LineReview.target(self) -> Target? {
+  match @rhyme {
+    :kept(target) | :missed(target) => target
+    :not_needed | :unchecked => none
+  }
+}
+
+spec fn should_rhyme(a: LineReview, b: LineReview) -> Bool {
+  a.line.group is not none
+    and a.line.group == b.line.group
+    and a.last_word() is not none
+    and b.last_word() is not none
+}
+
+spec fn share_an_ending(a: LineReview, b: LineReview) -> Bool {
+  a.last_word() is some(first) and b.last_word() is some(second) and any ending: Ending {
+    rhymes.is_ending(ending, first) and rhymes.is_ending(ending, second)
+  }
+}
+
 pub fn review(verse: Verse, merged: Lexicon) -> List<LineReview> {
   // Each line is reviewed, and no other way to say its words is better.
   claim result.size == verse.lines.size
@@ -86,14 +108,61 @@ pub fn review(verse: Verse, merged: Lexicon) -> List<LineReview> {
     result[at].line == line and says(result[at].words, found) and result[at].is_best(found)
   }
 
+  // Any two lines of a rhyme that end in known words are checked, and against the same ending.
+  claim every a in 0..result.size {
+    every b in 0..a {
+      if should_rhyme(result[a], result[b]) {
+        result[a].target() is not none and result[a].target() == result[b].target()
+      }
+    }
+  }
+
+  // So unless one of them is faulted, they end in the same sounds.
+  claim every a in 0..result.size {
+    every b in 0..a {
+      if should_rhyme(result[a], result[b]) {
+        result[a].rhyme is :missed(_)
+          or result[b].rhyme is :missed(_)
+          or share_an_ending(result[a], result[b])
+      }
+    }
+  }
+
+  // A line that needn't rhyme is never faulted for it.
+  claim every line in result {
+    if line.line.group is none { line.rhyme == :not_needed }
+  }
+
   drafts = verse.lines.map(line => Draft.new(line, merged))
+  goals = goals_of(drafts)
+  reviewed = drafts.map(draft => draft.review(goals[draft.line.group]))
+  prove every a in 0..reviewed.size {
+    every b in 0..a {
+      if should_rhyme(reviewed[a], reviewed[b]) { are_checked_together(reviewed[a], reviewed[b]) }
+    }
+  } by {
+    prove says(reviewed[a].words, drafts[a].words) and says(reviewed[b].words, drafts[b].words)
+    prove reviewed[a].line == drafts[a].line and reviewed[b].line == drafts[b].line
+    two_make_a_rhyme(drafts, a, b)
+    prove goals.get(drafts[a].line.group) is some(goal)
+      and is_goal_for(goal, drafts[a].line.group, drafts)
+    same_goal(reviewed[a], reviewed[b], goals[drafts[a].line.group])
+  }
+
+  reviewed
+}
+
+fn goals_of(drafts: [Draft]) -> Map<RhymeGroup?, Goal> {
+  claim every group, goal in result { is_goal_for(goal, group, drafts) }
 
   var goals = Map<RhymeGroup?, Goal>()
   for group, members in drafts.group_by(draft => draft.line.group) {
+    invariant every done, goal in goals { is_goal_for(goal, done, drafts) }
+
     goals[group] = if group is none { :nothing } else { goal_of(members) }
   }
 
-  drafts.map(draft => draft.review(goals[draft.line.group]))
+  goals
 }
 
 fn Draft.new(line: VerseLine, merged: Lexicon) -> Draft {
@@ -102,6 +171,14 @@ fn Draft.new(line: VerseLine, merged: Lexicon) -> Draft {
 }
 
 fn goal_of(group: [Draft]) -> Goal {
+  claim (result is :rhyme(_)) == (known_endings(group) >= 2)
+
+  prove every draft in group {
+    draft.candidates[0].endings.is_empty() != rhymes.ends_in_known_word(draft.words)
+  } by {
+    prove rhymes.has_its_endings(draft.candidates[0], draft.words)
+  }
+
   if group.size < 2 { return :nothing }
   if group.count(draft => not draft.candidates[0].endings.is_empty()) < 2 { return :unknown }
 
@@ -119,6 +196,7 @@ fn goal_of(group: [Draft]) -> Goal {
 // Takes the cheapest candidate that meets the goal, or else the cheapest of all.
 fn Draft.review(self, goal: Goal) -> LineReview {
   claim result.line == @line and says(result.words, @words) and result.is_best(@words)
+  claim is_verdict(result.rhyme, result.words, goal)
 
   at = @candidates.find_where(each => goal is :rhyme(target) and each.endings.has(target.ending))
     else 0
@@ -154,12 +232,9 @@ fn review_line(line: VerseLine, found: [Word], choices: [Int], goal: Goal) -> Li
   claim (result.stumbles is none) == found.any(word => word.entry.is_unknown())
 
   said = List.filled_by(found.size, at => say(found[at], choices[at]))
-  LineReview {
-    line,
-    words: said,
-    stumbles: stumbles_of(said, line.beats),
-    rhyme: rhyme_of(said, goal),
-  }
+  stumbles = stumbles_of(said, line.beats)
+  prove (stumbles is none) == said.any(word => word.pronunciation is none)
+  LineReview { line, words: said, stumbles, rhyme: rhyme_of(said, goal) }
 }
 
 fn stumbles_of(said: [SaidWord], beats: [Beat]) -> List<Stumble>? {

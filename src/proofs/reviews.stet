@@ -1,4 +1,5 @@
-// Why the candidate that's chosen for a line is the best way to say it.
+// Why the candidate that's chosen for a line is the best way to say it, and why the lines of
+// a rhyme are all held to one ending.
 part of reviews
 
 spec fn is_verdict(rhyme: Rhyme, said: [SaidWord], goal: Goal) -> Bool {
@@ -76,4 +77,31 @@ proof fn choice_is_as_good(
   } else {
     prove way_in(reviewed.words) == other
   }
+}
+
+spec fn known_endings(drafts: [Draft]) -> Int {
+  drafts.count(draft => rhymes.ends_in_known_word(draft.words))
+}
+
+spec fn is_goal_for(goal: Goal, group: RhymeGroup?, drafts: [Draft]) -> Bool {
+  if group is none { return goal == :nothing }
+  (goal is :rhyme(_)) == (known_endings(drafts.filter(draft => draft.line.group == group)) >= 2)
+}
+
+proof fn two_make_a_rhyme(drafts: [Draft], a: Int, b: Int) {
+  require 0 <= b < a < drafts.size and drafts[a].line.group == drafts[b].line.group
+  require rhymes.ends_in_known_word(drafts[a].words) and rhymes.ends_in_known_word(drafts[b].words)
+  claim known_endings(drafts.filter(draft => draft.line.group == drafts[a].line.group)) >= 2
+}
+
+spec fn are_checked_together(a: LineReview, b: LineReview) -> Bool {
+  a.target() is not none
+    and a.target() == b.target()
+    and (a.rhyme is :missed(_) or b.rhyme is :missed(_) or share_an_ending(a, b))
+}
+
+proof fn same_goal(a: LineReview, b: LineReview, goal: Goal) {
+  require should_rhyme(a, b) and goal is :rhyme(_)
+  require is_verdict(a.rhyme, a.words, goal) and is_verdict(b.rhyme, b.words, goal)
+  claim are_checked_together(a, b)
 }
