@@ -52,6 +52,9 @@ fn Entry.add(edit self, pronunciation: Pronunciation, source: Source) {
   }
 }
 
+// One line of a word list.
+pub data Record { key: Text, pronunciation: Pronunciation }
+
 // The keys come from `spelling.key`.
 pub type Lexicon { entries: Map<Text, Entry> }
 
@@ -61,9 +64,22 @@ pub fn Lexicon.new() -> Lexicon {
   Lexicon { entries: Map() }
 }
 
-pub fn Lexicon.entry(self, key: Str) -> Entry { @entries.get(key) else Entry.new() }
+pub fn Lexicon.entry(self, key: Str) -> Entry {
+  claim result.listed() == @listed(key)
 
-pub fn Lexicon.sorted_keys(self) -> List<Text> { @entries.keys().sorted() }
+  @entries.get(key) else Entry.new()
+}
+
+pub spec fn Lexicon.listed(self, key: Str) -> [Pronunciation] {
+  if @entries.get(key) is some(entry) { entry.listed() } else { [] }
+}
+
+pub fn Lexicon.sorted_keys(self) -> List<Text> {
+  claim result.all_distinct(key => key)
+  claim every key: Text { @entry(key).is_unknown() or result.has(key) }
+
+  @entries.keys().sorted()
+}
 
 pub fn Lexicon.add(edit self, key: Str, pronunciation: Pronunciation, source: Source) {
   // The word gains this pronunciation and no other, and loses none.
@@ -80,4 +96,36 @@ pub fn Lexicon.add(edit self, key: Str, pronunciation: Pronunciation, source: So
   claim every other: Text { other == key or @entry(other) == (old self).entry(other) }
 
   @entries.get_or_insert(key, Entry.new()).add(pronunciation, source)
+}
+
+pub spec fn Lexicon.has(self, record: Record) -> Bool {
+  @entry(record.key).has(record.pronunciation)
+}
+
+pub spec fn Lexicon.has_from_house(self, record: Record) -> Bool {
+  @entry(record.key).house.has(record.pronunciation)
+}
+
+pub fn Lexicon.merge(edit self, records: [Record], source: Source) {
+  // It gains these records and no others, and loses none.
+  claim every each: Record { @has(each) == ((old self).has(each) or records.has(each)) }
+
+  // Just those that the house has given count as the house's.
+  claim every each: Record {
+    @has_from_house(each)
+      == ((old self).has_from_house(each) or (source == :house and records.has(each)))
+  }
+
+  for at, record in records {
+    invariant every each: Record {
+      @has(each) == ((old self).has(each) or records[..at].has(each))
+    }
+
+    invariant every each: Record {
+      @has_from_house(each)
+        == ((old self).has_from_house(each) or (source == :house and records[..at].has(each)))
+    }
+
+    @add(record.key, record.pronunciation, source)
+  }
 }

@@ -3,7 +3,7 @@ import io
 import printf
 import system
 import ./input { BadLine }
-import ./lexicon { Lexicon, Source }
+import ./lexicon { Lexicon, Record }
 import ./report { Report }
 import ./reviews
 import ./verses
@@ -31,11 +31,56 @@ type BadFile { name: Text, line: BadLine }
 const exit_faults: u8 = 1
 const exit_trouble: u8 = 2
 
-fn merge_file(edit merged: Lexicon, file: cli.File, source: Source) {
-  contents = io.read(file.path())
-  word_lists.merge_into(edit merged, contents, source) catch line {
-    fail BadFile { name: file.text(), line }
+fn read_list(file: cli.File) -> List<Record> {
+  claim if succeeds {
+    any io.read(path, _) returned contents {
+      path == file.path() and result == word_lists.parse(contents)
+    }
   }
+
+  contents = io.read(file.path())
+  word_lists.parse(contents) catch line { fail BadFile { name: file.text(), line } }
+}
+
+fn merge_lists(dictionaries: [cli.File], house_lists: [cli.File]) -> Lexicon {
+  // Every list is read, and none of its records is lost.
+  claim if succeeds {
+    every file in dictionaries {
+      any read_list(named) returned records {
+        named == file and every record in records { result.has(record) }
+      }
+    }
+  }
+
+  claim if succeeds {
+    every file in house_lists {
+      any read_list(named) returned records {
+        named == file and every record in records { result.has_from_house(record) }
+      }
+    }
+  }
+
+  // No record is invented, and only a house list's count as the house's.
+  claim if succeeds {
+    every record: Record {
+      if result.has(record) {
+        any read_list(_) returned records { records.has(record) }
+      }
+    }
+  }
+
+  claim if succeeds {
+    every record: Record {
+      if result.has_from_house(record) {
+        any read_list(named) returned records { house_lists.has(named) and records.has(record) }
+      }
+    }
+  }
+
+  var merged = Lexicon.new()
+  for file in dictionaries { merged.merge(read_list(file), :dictionary) }
+  for file in house_lists { merged.merge(read_list(file), :house) }
+  merged
 }
 
 // Reads standard input if there's no path.
@@ -57,10 +102,16 @@ fn check(files: [cli.FileOrDash], merged: Lexicon) -> u8 {
 }
 
 fn run(options: Options) -> u8 {
-  var merged = Lexicon.new()
-  for file in options.dictionaries { merge_file(edit merged, file, :dictionary) }
-  for file in options.house_lists { merge_file(edit merged, file, :house) }
+  // The merge command prints the lists that were named, and nothing else.
+  claim if succeeds and options.command is :merge {
+    any merge_lists(dictionaries, house_lists) returned lexicon {
+      dictionaries == options.dictionaries
+        and house_lists == options.house_lists
+        and io.printed() == word_lists.format(lexicon)
+    }
+  }
 
+  merged = merge_lists(options.dictionaries, options.house_lists)
   match options.command {
     :check(files) => check(files, merged)
     :merge => {

@@ -214,7 +214,7 @@ fn real_review(lines: [Line], scheme: [Letter], records: [Record]) -> List<revie
   var merged = Lexicon.new()
   for record in records {
     source: lexicon.Source = if record.is_house { :house } else { :dictionary }
-    word_lists.merge_into(edit merged, "{record.word.text} {record.sounds()}", source)
+    merged.merge(word_lists.parse("{record.word.text} {record.sounds()}"), source)
   }
 
   patterns = lines.map(line => {

@@ -88,7 +88,13 @@ pub fn parse(fields: [Str]) -> Pronunciation {
   Pronunciation { sounds }
 }
 
+pub spec fn Pronunciation.spelled(self) -> [u8] {
+  @sounds.map(sound => sound.name.bytes + (sound.stress?.digit else "").bytes).join(" ")
+}
+
 pub fn Pronunciation.text(self) -> Text {
+  claim result == @spelled()
+
   @sounds.map(sound => "{sound.name}{sound.stress?.digit else ""}").join(" ")
 }
 

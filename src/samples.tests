@@ -30,7 +30,7 @@ pub const dictionary = """
 
 pub fn merged(house: Str = "") -> Lexicon {
   var lexicon = Lexicon.new()
-  word_lists.merge_into(edit lexicon, dictionary, :dictionary)
-  word_lists.merge_into(edit lexicon, house, :house)
+  lexicon.merge(word_lists.parse(dictionary), :dictionary)
+  lexicon.merge(word_lists.parse(house), :house)
   lexicon
 }

@@ -2,15 +2,16 @@
 // number, and the word's sounds.
 import unicode
 import ./input { BadLine, Line }
-import ./lexicon { Lexicon, Source }
-import ./pronunciations
+import ./lexicon { Lexicon, Record }
+import ./pronunciations { Pronunciation }
 import ./spelling
 
-pub fn merge_into(edit merged: Lexicon, contents: [u8], source: Source) {
-  for line in input.lines(contents) { add_line(edit merged, line, source) }
+pub fn parse(contents: [u8]) -> List<Record> {
+  input.lines(contents).filter_map(line => parse_line(line))
 }
 
-fn add_line(edit merged: Lexicon, line: Line, source: Source) {
+// Returns none for a blank entry.
+fn parse_line(line: Line) -> Record? {
   fields = unicode.words(line.text)
   key = without_variant(spelling.key(fields[0]))
   if key.is_empty() or input.is_comment(key) or without_variant(key) != key {
@@ -23,13 +24,13 @@ fn add_line(edit merged: Lexicon, line: Line, source: Source) {
   sounds = rest[..rest.find_where(field => field.starts_with("#")) else rest.size]
 
   // A blank entry that hasn't been filled in yet says nothing about its word.
-  if sounds.is_empty() { return }
+  if sounds.is_empty() { return none }
 
   pronunciation = pronunciations.parse(sounds) catch e {
     fail BadLine { number: line.number, message: e.message() }
   }
 
-  merged.add(key, pronunciation, source)
+  Record { key, pronunciation }
 }
 
 fn is_number(text: Str) -> Bool {
@@ -45,14 +46,47 @@ fn without_variant(field: Str) -> Str {
   if rest.strip_suffix(")") is some(number) and is_number(number) { word } else { field }
 }
 
+// A word has a line for each of its pronunciations, in order.
+spec fn lines_for(key: Text, listed: [Pronunciation]) -> [u8] {
+  last = listed.last() else return []
+  variant = if listed.size == 1 {
+    "".bytes
+  } else {
+    "(".bytes + signed_decimal(listed.size) + ")".bytes
+  }
+
+  lines_for(key, listed[..listed.size - 1])
+    + key.bytes
+    + variant
+    + "  ".bytes
+    + last.spelled()
+    + "\n".bytes
+}
+
 // Returns a list that can be read again, sorted by word, with the variants numbered afresh.
 pub fn format(merged: Lexicon) -> Text {
+  claim result == merged.sorted_keys().flat_map(key => lines_for(key, merged.listed(key)))
+
   var text = ""
-  for key in merged.sorted_keys() {
-    for index, pronunciation in merged.entry(key).alternates() {
-      variant = if index == 0 { "" } else { "({index + 1})" }
-      text.add("{key}{variant}  {pronunciation.text()}\n")
-    }
+  keys = merged.sorted_keys()
+  for at, key in keys {
+    invariant text == keys[..at].flat_map(each => lines_for(each, merged.listed(each)))
+
+    text.add(format_entry(key, merged.entry(key).alternates()))
+  }
+
+  text
+}
+
+fn format_entry(key: Text, alternates: [Pronunciation]) -> Text {
+  claim result == lines_for(key, alternates)
+
+  var text = ""
+  for index, pronunciation in alternates {
+    invariant text == lines_for(key, alternates[..index])
+
+    variant = if index == 0 { "" } else { "({index + 1})" }
+    text.add("{key}{variant}  {pronunciation.text()}\n")
   }
 
   text

@@ -1,7 +1,7 @@
 fn merged(dictionary: Str, house: Str = "") -> Text {
   var lexicon = Lexicon.new()
-  merge_into(edit lexicon, dictionary, :dictionary)
-  merge_into(edit lexicon, house, :house)
+  lexicon.merge(parse(dictionary), :dictionary)
+  lexicon.merge(parse(house), :house)
   format(lexicon)
 }
 
@@ -43,13 +43,13 @@ table SampleSounds | text: Str {
   ont              | "AA1 N T"
 }
 
-type Record = (SampleWord, SampleSounds)
+type SampleRecord = (SampleWord, SampleSounds)
 
-fn file_of(records: [Record]) -> Text {
+fn file_of(records: [SampleRecord]) -> Text {
   records.map(((word, sounds)) => "{word.written} {sounds.text}").join("\n")
 }
 
-test "merging matches a plain model" (dictionary: List<Record>, house: List<Record>) {
+test "merging matches a plain model" (dictionary: List<SampleRecord>, house: List<SampleRecord>) {
   var expected = ""
   for listed in ["aunt", "i'd"] {
     var seen = List<SampleSounds>()

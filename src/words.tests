@@ -4,7 +4,7 @@ import ./word_lists
 fn split(line: Str) -> Text {
   var merged = Lexicon.new()
   for word in "love you you're 'tis lovin' in in. a.m. x-ray café".words() {
-    word_lists.merge_into(edit merged, "{word} AH1", :dictionary)
+    merged.merge(word_lists.parse("{word} AH1"), :dictionary)
   }
 
   look_up(line, merged)
