@@ -4,10 +4,12 @@ import printf
 import system
 import ./input { BadLine }
 import ./lexicon { Lexicon, Record }
-import ./report { Report }
+import ./report { Report, is_faulty }
 import ./reviews
-import ./verses
+import ./spelling
+import ./verses { Verse }
 import ./word_lists
+import ./words
 
 // Checks the rhythm and rhyme of verses against a pronouncing dictionary.
 data Options {
@@ -83,19 +85,97 @@ fn merge_lists(dictionaries: [cli.File], house_lists: [cli.File]) -> Lexicon {
   merged
 }
 
+// Each of the verse's words that's in neither list has a blank entry in the report.
+spec fn has_blanks(report: Report, verse: Verse, merged: Lexicon) -> Bool {
+  every line in verse.lines {
+    if words.look_up(line.text, merged) returns found {
+      every word in found {
+        merged.listed(spelling.key(word.text)).size > 0 or report.has_blank(spelling.key(word.text))
+      }
+    }
+  }
+}
+
+spec fn keeps_blanks(was: Report, now: Report) -> Bool {
+  every key: Text {
+    if was.has_blank(key) { now.has_blank(key) }
+  }
+}
+
+spec fn has_found_fault() -> Bool {
+  any reviews.review(_, _) returned lines { lines.any(line => is_faulty(line)) }
+}
+
+fn check_verse(edit report: Report, name: Str, verse: Verse, merged: Lexicon) {
+  claim has_blanks(report, verse, merged) and keeps_blanks(old report, report)
+  claim report.has_fault() == ((old report).has_fault() or has_found_fault())
+
+  lines = reviews.review(verse, merged)
+  report.add(printf.replace_control_chars(name), verse, lines)
+  prove every at, line in verse.lines {
+    if words.look_up(line.text, merged) returns found {
+      every word in found {
+        merged.listed(spelling.key(word.text)).size > 0 or report.has_blank(spelling.key(word.text))
+      }
+    }
+  } by {
+    prove reviews.says(lines[at].words, words.look_up(line.text, merged))
+  }
+}
+
 // Reads standard input if there's no path.
 fn check_file(edit report: Report, name: Str, path: Path?, merged: Lexicon) {
+  claim if succeeds {
+    keeps_blanks(old report, report) and every verses.parse(_) returned found {
+      every verse in found { has_blanks(report, verse, merged) }
+    }
+  }
+
+  claim if succeeds {
+    report.has_fault() == ((old report).has_fault() or has_found_fault())
+  }
+
   contents = io.reader_or_stdin(path).read_all()
   found = verses.parse(contents) catch line { fail BadFile { name, line } }
-  for verse in found {
-    report.add(printf.replace_control_chars(name), verse, reviews.review(verse, merged))
+  for at, verse in found {
+    invariant keeps_blanks(old report, report)
+    invariant every done in found[..at] { has_blanks(report, done, merged) }
+    invariant report.has_fault() == ((old report).has_fault() or has_found_fault())
+
+    check_verse(edit report, name, verse, merged)
   }
 }
 
 fn check(files: [cli.FileOrDash], merged: Lexicon) -> u8 {
+  claim if succeeds {
+    every file in files {
+      any check_file(_, _, path, _) returned _ { path == file.path() }
+    }
+  }
+
+  // The report that's printed has the blank entries for every verse that was read.
+  claim if succeeds {
+    any Report.text(printed) returned text {
+      io.printed() == text and every verses.parse(_) returned found {
+        every verse in found { has_blanks(printed, verse, merged) }
+      }
+    }
+  }
+
+  // It exits with 0 just when no line has a stumble, a missed rhyme or an unknown word.
+  claim if succeeds { (result == 0) == not has_found_fault() }
+
   var report = Report.new()
   if files.is_empty() { check_file(edit report, "-", none, merged) }
-  for file in files { check_file(edit report, file.text(), file.path(), merged) }
+  for file in files {
+    invariant every verses.parse(_) returned found {
+      every verse in found { has_blanks(report, verse, merged) }
+    }
+
+    invariant report.has_fault() == has_found_fault()
+
+    check_file(edit report, file.text(), file.path(), merged)
+  }
 
   io.write_stdout(report.text())
   if report.is_clean() { 0 } else { exit_faults }
@@ -108,6 +188,17 @@ fn run(options: Options) -> u8 {
       dictionaries == options.dictionaries
         and house_lists == options.house_lists
         and io.printed() == word_lists.format(lexicon)
+    }
+  }
+
+  // The check command uses those same lists, and gives its own exit code.
+  claim if succeeds and options.command is :check(named) {
+    any merge_lists(dictionaries, house_lists) returned lexicon {
+      dictionaries == options.dictionaries
+        and house_lists == options.house_lists
+        and any check(checked, used) returned code {
+          checked == named and identical(used, lexicon) and code == result
+        }
     }
   }
 

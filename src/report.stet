@@ -5,45 +5,114 @@ import ./rhythm { Beat, Stumble }
 import ./spelling
 import ./verses { Verse }
 
-pub type Report { body: Text, lines: Int, stumbles: Int, missed_rhymes: Int, unknown: Set<Text> }
+pub type Report { body: Text, lines: Int, stumbles: Size, missed_rhymes: Size, unknown: Set<Text> }
 
 pub fn Report.new() -> Report {
+  claim not result.has_fault()
+
   Report { body: "", lines: 0, stumbles: 0, missed_rhymes: 0, unknown: Set() }
 }
 
 pub fn Report.is_clean(self) -> Bool {
+  claim result == not @has_fault()
+
   @stumbles == 0 and @missed_rhymes == 0 and @unknown.is_empty()
 }
 
+pub spec fn Report.has_blank(self, key: Text) -> Bool { @unknown.has(key) }
+
+pub spec fn Report.has_fault(self) -> Bool {
+  @stumbles > 0 or @missed_rhymes > 0 or @unknown.size > 0
+}
+
+spec fn needs_blank(said: [SaidWord], key: Text) -> Bool {
+  any word in said {
+    word.pronunciation is none and spelling.key(word.text) == key
+  }
+}
+
+pub spec fn is_faulty(review: LineReview) -> Bool {
+  review.stumbles?.size != 0 or review.rhyme is :missed(_)
+}
+
 pub fn Report.add(edit self, file_name: Str, verse: Verse, lines: [LineReview]) {
+  // It gains a blank entry for each unknown word and for no other, and loses none.
+  claim every key: Text {
+    @has_blank(key)
+      == ((old self).has_blank(key) or any review in lines { needs_blank(review.words, key) })
+  }
+
+  claim @has_fault() == ((old self).has_fault() or any review in lines { is_faulty(review) })
+
   title = if verse.title.is_empty() { "untitled" } else { verse.title }
   @body.add("{file_name}:{verse.header_number}: {title}\n")
-  for review in lines {
-    @body.add(format_line(review))
-    @lines += 1
-    if review.stumbles is some(found) { @stumbles += found.size }
-    if review.rhyme is :missed(_) { @missed_rhymes += 1 }
-    for word in review.words {
-      if word.pronunciation is none { @unknown.add(spelling.key(word.text)) }
+  for at, review in lines {
+    invariant every key: Text {
+      @has_blank(key)
+        == ((old self).has_blank(key) or any done in lines[..at] { needs_blank(done.words, key) })
     }
+
+    invariant @has_fault()
+      == ((old self).has_fault() or any done in lines[..at] { is_faulty(done) })
+
+    @add_line(review)
   }
 
   @body.add("\n")
 }
 
+fn Report.add_line(edit self, review: LineReview) {
+  claim every key: Text {
+    @has_blank(key) == ((old self).has_blank(key) or needs_blank(review.words, key))
+  }
+
+  claim @has_fault() == ((old self).has_fault() or is_faulty(review))
+
+  @body.add(format_line(review))
+  @lines += 1
+  if review.stumbles is some(found) { @stumbles += found.size }
+  if review.rhyme is :missed(_) { @missed_rhymes += 1 }
+  add_unknown(edit @unknown, review.words)
+}
+
+fn add_unknown(edit unknown: Set<Text>, said: [SaidWord]) {
+  claim every key: Text {
+    unknown.has(key) == ((old unknown).has(key) or needs_blank(said, key))
+  }
+
+  claim (unknown.size > 0)
+    == ((old unknown).size > 0 or said.any(word => word.pronunciation is none))
+
+  for word in said {
+    if word.pronunciation is none { unknown.add(spelling.key(word.text)) }
+  }
+}
+
+const blanks_heading = "\n;;; Copy these to your house list, and add their sounds.\n"
+
 pub fn Report.text(self) -> Text {
+  // It ends with the blank entries, each on a line of its own.
+  claim if not @unknown.is_empty() {
+    result.ends_with(blanks_heading.bytes + @unknown.keys().flat_map(key => key.bytes + "\n".bytes))
+  }
+
   counts = [
     @stumbles.with_noun("stumble", "stumbles"),
     @missed_rhymes.with_noun("missed rhyme", "missed rhymes"),
     @unknown.size.with_noun("unknown word", "unknown words"),
   ]
 
-  var text = "{@body}{@lines.with_noun("line", "lines")}: {counts.join(", ")}\n"
-  if not @unknown.is_empty() {
-    text.add("\n;;; Copy these to your house list, and add their sounds.\n")
-    for key in @unknown { text.add("{key}\n") }
+  "{@body}{@lines.with_noun("line", "lines")}: {counts.join(", ")}\n{@blanks()}"
+}
+
+fn Report.blanks(self) -> Text {
+  claim if not @unknown.is_empty() {
+    result == blanks_heading.bytes + @unknown.keys().flat_map(key => key.bytes + "\n".bytes)
   }
 
+  if @unknown.is_empty() { return "" }
+  var text: Text = blanks_heading
+  for key in @unknown.keys() { text.add("{key}\n") }
   text
 }
 

@@ -8,15 +8,67 @@ pub data Word { text: Text, entry: Entry }
 // These can be part of a word, as in "'tis", "a.m." and "mother-in-law", or punctuation around one.
 const joiners = ascii_set("'.-")
 
+// The text is the token's bare word, with at most an apostrophe before it, and an apostrophe or a
+// full stop after it.
+spec fn is_form_of(text: [u8], token: Str) -> Bool {
+  bare = token.trim_chars(joiners)
+  text == bare
+    or text == "'".bytes + bare
+    or text == bare + "'".bytes
+    or text == "'".bytes + bare + "'".bytes
+    or text == bare + ".".bytes
+}
+
+spec fn is_punctuation(token: Str) -> Bool {
+  every byte in token.bytes { joiners.has(byte) }
+}
+
+spec fn is_among(token: Str, found: [Word]) -> Bool {
+  is_punctuation(token) or any word in found { is_form_of(word.text, token) }
+}
+
+// The token is read whole, or else each of its hyphenated parts is.
+spec fn is_read(token: Str, found: [Word]) -> Bool {
+  is_among(token, found) or every part in token.split('-') { is_among(part, found) }
+}
+
 pub fn look_up(line: Str, merged: Lexicon) -> List<Word> {
+  // No word is skipped, and each has just the pronunciations that are listed for its own spelling.
+  claim every token in without_punctuation(line).words() { is_read(token, result) }
+  claim every word in result {
+    word.entry.listed() == merged.listed(spelling.key(word.text))
+  }
+
   var found = List<Word>()
-  for token in without_punctuation(line).words() {
-    word = look_up_token(token, merged) else continue
-    if word.entry.is_unknown() and word.text.has('-') {
-      found += token.split('-').filter_map(part => look_up_token(part, merged))
-    } else {
-      found.push(word)
+  for token in without_punctuation(line).words() { found += words_in(token, merged) }
+  found
+}
+
+fn words_in(token: Str, merged: Lexicon) -> List<Word> {
+  claim is_read(token, result)
+  claim every word in result {
+    word.entry.listed() == merged.listed(spelling.key(word.text))
+  }
+
+  word = look_up_token(token, merged) else return []
+  if word.entry.is_unknown() and word.text.has('-') { look_up_parts(token, merged) } else { [word] }
+}
+
+fn look_up_parts(token: Str, merged: Lexicon) -> List<Word> {
+  claim every part in token.split('-') { is_among(part, result) }
+  claim every word in result {
+    word.entry.listed() == merged.listed(spelling.key(word.text))
+  }
+
+  var found = List<Word>()
+  parts = token.split('-').list()
+  for at, part in parts {
+    invariant every done in parts[..at] { is_among(done, found) }
+    invariant every word in found {
+      word.entry.listed() == merged.listed(spelling.key(word.text))
     }
+
+    if look_up_token(part, merged) is some(word) { found.push(word) }
   }
 
   found
@@ -45,6 +97,12 @@ fn is_silent(char: Char) -> Bool {
 
 // Returns none if the token is only punctuation.
 fn look_up_token(token: Str, merged: Lexicon) -> Word? {
+  claim (result is none) == is_punctuation(token)
+  claim if result is some(word) { is_form_of(word.text, token) }
+  claim if result is some(word) {
+    word.entry.listed() == merged.listed(spelling.key(word.text))
+  }
+
   start = token.skip(0, joiners)
   if start == token.size { return none }
   bare = token.trim_chars(joiners)
