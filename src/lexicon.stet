@@ -116,16 +116,5 @@ pub fn Lexicon.merge(edit self, records: [Record], source: Source) {
       == ((old self).has_from_house(each) or (source == :house and records.has(each)))
   }
 
-  for at, record in records {
-    invariant every each: Record {
-      @has(each) == ((old self).has(each) or records[..at].has(each))
-    }
-
-    invariant every each: Record {
-      @has_from_house(each)
-        == ((old self).has_from_house(each) or (source == :house and records[..at].has(each)))
-    }
-
-    @add(record.key, record.pronunciation, source)
-  }
+  for record in records { @add(record.key, record.pronunciation, source) }
 }

@@ -14,6 +14,9 @@ pub spec fn is_known(line: [Word]) -> Bool {
   every word in line { word.entry.listed().size > 0 }
 }
 
+// Claims range over this, since a proof's lists have no size limit and a plain List does.
+pub spec data Way { words: List<Pronunciation> }
+
 // A way to say a line gives each word one of its listed pronunciations.
 pub spec fn is_way(way: [Pronunciation], line: [Word]) -> Bool {
   way.size == line.size and every at in 0..line.size { line[at].entry.has(way[at]) }
@@ -113,9 +116,6 @@ fn rows_after(entry: Entry, before: [Cell], beats: [Beat]) -> List<List<Cell>> {
 
   var rows = List<List<Cell>>()
   for choice, pronunciation in entry.alternates() {
-    invariant rows.size == choice
-    invariant every done, row in rows { is_row_for(row, before, entry, done, beats) }
-
     rows.push(row_after(entry, choice, rhythm.syllables(pronunciation), before, beats))
   }
 
@@ -153,7 +153,6 @@ fn row_after(
       choice,
       beats,
     )
-    prove syllables[..at + 1] == syllables[..at] + [syllable]
     row = next
   }
 

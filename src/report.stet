@@ -46,17 +46,7 @@ pub fn Report.add(edit self, file_name: Str, verse: Verse, lines: [LineReview]) 
 
   title = if verse.title.is_empty() { "untitled" } else { verse.title }
   @body.add("{file_name}:{verse.header_number}: {title}\n")
-  for at, review in lines {
-    invariant every key: Text {
-      @has_blank(key)
-        == ((old self).has_blank(key) or any done in lines[..at] { needs_blank(done.words, key) })
-    }
-
-    invariant @has_fault()
-      == ((old self).has_fault() or any done in lines[..at] { is_faulty(done) })
-
-    @add_line(review)
-  }
+  for review in lines { @add_line(review) }
 
   @body.add("\n")
 }

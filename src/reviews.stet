@@ -157,8 +157,6 @@ fn goals_of(drafts: [Draft]) -> Map<RhymeGroup?, Goal> {
 
   var goals = Map<RhymeGroup?, Goal>()
   for group, members in drafts.group_by(draft => draft.line.group) {
-    invariant every done, goal in goals { is_goal_for(goal, done, drafts) }
-
     goals[group] = if group is none { :nothing } else { goal_of(members) }
   }
 
@@ -175,8 +173,6 @@ fn goal_of(group: [Draft]) -> Goal {
 
   prove every draft in group {
     draft.candidates[0].endings.is_empty() != rhymes.ends_in_known_word(draft.words)
-  } by {
-    prove rhymes.has_its_endings(draft.candidates[0], draft.words)
   }
 
   if group.size < 2 { return :nothing }
@@ -233,6 +229,8 @@ fn review_line(line: VerseLine, found: [Word], choices: [Int], goal: Goal) -> Li
 
   said = List.filled_by(found.size, at => say(found[at], choices[at]))
   stumbles = stumbles_of(said, line.beats)
+
+  // LineReview's claims only know this of a call that has returned.
   prove (stumbles is none) == said.any(word => word.pronunciation is none)
   LineReview { line, words: said, stumbles, rhyme: rhyme_of(said, goal) }
 }
@@ -243,7 +241,6 @@ fn stumbles_of(said: [SaidWord], beats: [Beat]) -> List<Stumble>? {
 
   var syllables = List<Syllable>()
   for at, word in said {
-    invariant every done in said[..at] { done.pronunciation is not none }
     invariant syllables == way_in(said[..at]).flat_map(each => rhythm.syllables_of(each))
 
     syllables += try word.syllables()

@@ -61,12 +61,9 @@ pub fn endings(pronunciation: Pronunciation) -> List<Ending> {
 
   var found = List<Ending>()
   for at in start..sounds.size {
-    invariant every ending in found { is_rhyming_part(ending, sounds) }
     invariant every ending: Ending {
       found.has(ending) == (is_ending(ending, pronunciation) and sounds.size - ending.size < at)
     }
-
-    invariant at == start or not found.is_empty()
 
     if at == start or sounds[at].stress == :secondary {
       found.push(sounds[at..].map(sound => sound.name))
@@ -119,7 +116,6 @@ pub fn candidates(line: [Word], beats: [Beat]) -> List<Candidate> {
   }
 
   found = sorted.map(reading => with_endings(reading, line))
-  prove found.map(each => each.reading) == sorted
   found
 }
 

@@ -125,15 +125,6 @@ pub fn next_row(row: [Cell], syllable: Syllable, beats: [Beat]) -> List<Cell> {
   var next: List<Cell> = [row[0].plus(gap_cost)]
   for at, beat in beats {
     invariant next.size == at + 1 and is_gap_after(next[0], row[0])
-    invariant every done in 0..at {
-      is_cheapest_step(
-        next[done + 1],
-        row[done],
-        row[done + 1],
-        next[done],
-        clashes(syllable, beats[done]),
-      )
-    }
 
     on_beat = row[at].plus(cost_on_beat(syllable, beat))
     extra = row[at + 1].plus(gap_cost)
@@ -199,7 +190,7 @@ pub fn stumbles(line: [Syllable], beats: [Beat]) -> List<Stumble> {
 
   var rows: List<List<Cell>> = [first_row(beats)]
   for at, syllable in line {
-    invariant rows.size == at + 1 and is_first_row(rows[0], beats)
+    // Each row follows from the one above, which is all that the lemma below needs.
     invariant every done in 0..at { follows(rows[done + 1], rows[done], line[done], beats) }
 
     rows.push(next_row(rows[at], syllable, beats))
@@ -207,7 +198,6 @@ pub fn stumbles(line: [Syllable], beats: [Beat]) -> List<Stumble> {
 
   proof last_cell_is_fewest(rows, line, beats, line.size, beats.size)
   proof fits_without_stumbles(line, beats)
-  prove line[..line.size] == line and beats[..beats.size] == beats
 
   // Walk back from the end of the line.
   var found = List<Stumble>(), syllable = line.size, beat = beats.size

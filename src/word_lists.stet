@@ -69,11 +69,7 @@ pub fn format(merged: Lexicon) -> Text {
 
   var text = ""
   keys = merged.sorted_keys()
-  for at, key in keys {
-    invariant text == keys[..at].flat_map(each => lines_for(each, merged.listed(each)))
-
-    text.add(format_entry(key, merged.entry(key).alternates()))
-  }
+  for key in keys { text.add(format_entry(key, merged.entry(key).alternates())) }
 
   text
 }
@@ -83,8 +79,6 @@ fn format_entry(key: Text, alternates: [Pronunciation]) -> Text {
 
   var text = ""
   for index, pronunciation in alternates {
-    invariant text == lines_for(key, alternates[..index])
-
     variant = if index == 0 { "" } else { "({index + 1})" }
     text.add("{key}{variant}  {pronunciation.text()}\n")
   }

@@ -64,9 +64,6 @@ fn look_up_parts(token: Str, merged: Lexicon) -> List<Word> {
   parts = token.split('-').list()
   for at, part in parts {
     invariant every done in parts[..at] { is_among(done, found) }
-    invariant every word in found {
-      word.entry.listed() == merged.listed(spelling.key(word.text))
-    }
 
     if look_up_token(part, merged) is some(word) { found.push(word) }
   }

@@ -66,11 +66,6 @@ proof fn add_syllable(
   )
 
   longer = Said { ..word, syllables: word.syllables + [syllable] }
-  prove every at, cell in next {
-    cell.choice == choice and rhythm.pays_for(cell, at, before, longer, beats)
-  } by {
-    rhythm.still_pays(next, row, before, word, syllable, beats, choice, at)
-  }
 
   prove every start: Said {
     if rhythm.is_no_dearer(before, start, beats) {
@@ -78,7 +73,6 @@ proof fn add_syllable(
     }
   } by {
     rhythm.stays_no_dearer(next, row, joined(start, word), syllable, beats)
-    prove (start.syllables + word.syllables) + [syllable] == start.syllables + longer.syllables
   }
 }
 
@@ -114,14 +108,6 @@ proof fn cheapest_is_word_row(
   require options.size == entry.listed().size and is_cheapest(row, options)
   require every choice, option in options { is_row_for(option, before, entry, choice, beats) }
   claim is_word_row(row, before, entry, beats)
-
-  prove is_row_for(options[0], before, entry, 0, beats)
-  prove every at, cell in row { is_chosen_cell(cell, at, before, entry, beats) }
-  prove every choice in 0..options.size {
-    stays_cheap(row, before, word_said(entry, choice), beats)
-  } by {
-    prove is_row_for(options[choice], before, entry, choice, beats)
-  }
 }
 
 spec fn are_rows(rows: [List<Cell>], line: [Word], beats: [Beat]) -> Bool {
@@ -154,8 +140,6 @@ proof fn one_more_word(way: [Pronunciation], line: [Word], choice: Int) {
   require line[way.size - 1].entry.listed().get(choice) == way[way.size - 1]
   claim way_said(way, line)
     == joined(way_said(way[..way.size - 1], line), word_said(line[way.size - 1].entry, choice))
-
-  prove way == way[..way.size - 1] + [way[way.size - 1]]
 }
 
 proof fn row_is_no_dearer(rows: [List<Cell>], line: [Word], beats: [Beat], way: [Pronunciation]) {
@@ -167,11 +151,8 @@ proof fn row_is_no_dearer(rows: [List<Cell>], line: [Word], beats: [Beat], way: 
   if way.size > 0 {
     last = way.size - 1
     row_is_no_dearer(rows, line, beats, way[..last])
-    prove line[last].entry.listed().has(way[last])
     choice = line[last].entry.listed().find_where(each => each == way[last]) else 0
     one_more_word(way, line, choice)
-    prove is_word_row(rows[last + 1], rows[last], line[last].entry, beats)
-    prove stays_cheap(rows[last + 1], rows[last], word_said(line[last].entry, choice), beats)
   }
 }
 
@@ -193,17 +174,13 @@ proof fn cell_pays_for_trace(
 
   last = count - 1
   earlier = rows[last][cell.first_beat]
-  prove rows[..count][..last] == rows[..last]
   choices = traced(cell, rows[..count])
-  prove choices == traced(earlier, rows[..last]) + [cell.choice]
   way = way_of(choices, line)
   prove way[..last] == way_of(traced(earlier, rows[..last]), line)
   if last > 0 {
-    prove is_word_row(rows[last], rows[last - 1], line[last - 1].entry, beats)
     cell_pays_for_trace(earlier, cell.first_beat, last, rows, line, beats)
   }
 
-  one_more_word(way, line, cell.choice)
   rhythm.parts_add_up(
     way_said(way[..last], line).syllables,
     word_said(line[last].entry, cell.choice).syllables,
@@ -234,8 +211,6 @@ spec fn is_best_ending_in(reading: Reading, choice: Int, line: [Word], beats: [B
     }
 }
 
-pub spec data Way { words: List<Pronunciation> }
-
 proof fn end_is_no_dearer(
   row: [Cell],
   choice: Int,
@@ -250,14 +225,6 @@ proof fn end_is_no_dearer(
   claim row[beats.size].cost.is_at_most(stumbles_in(way, beats), from_dictionary(way, line))
 
   row_is_no_dearer(rows, line, beats, way[..line.size - 1])
-  one_more_word(way, line, choice)
-  prove rhythm.is_no_dearer(row, way_said(way, line), beats)
-  prove beats[..beats.size] == beats
-}
-
-pub proof fn choices_give_a_way(choices: [Int], line: [Word]) {
-  require choices.size == line.size and are_choices(choices, line)
-  claim is_way(way_of(choices, line), line)
 }
 
 proof fn traced_is_best(
@@ -275,10 +242,7 @@ proof fn traced_is_best(
   claim is_best_ending_in(reading, choice, line, beats)
 
   cell_pays_for_trace(row[beats.size], beats.size, rows.size, rows, line, beats)
-  prove rows[..rows.size] == rows and beats[..beats.size] == beats
   prove reading.choices[line.size - 1] == choice
-  choices_give_a_way(reading.choices, line)
-  end_is_no_dearer(row, choice, rows, line, beats, way_of(reading.choices, line))
   prove every other: Way {
     if is_way(other.words, line)
         and line[line.size - 1].entry.listed().get(choice) == other.words[line.size - 1] {
@@ -319,12 +283,4 @@ pub spec fn are_best(found: [Reading], line: [Word], beats: [Beat]) -> Bool {
 pub proof fn order_is_ignored(found: [Reading], sorted: [Reading], line: [Word], beats: [Beat]) {
   require are_best(found, line, beats) and is_permutation(sorted, found)
   claim are_best(sorted, line, beats)
-
-  prove every reading in sorted { found.has(reading) }
-  prove every reading in found { sorted.has(reading) }
-  prove every other: Way {
-    if is_way(other.words, line) { is_matched(other.words, sorted, line, beats) }
-  } by {
-    prove is_matched(other.words, found, line, beats)
-  }
 }

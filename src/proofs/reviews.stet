@@ -22,7 +22,6 @@ proof fn every_word_is_said(said: [SaidWord], way: [Pronunciation]) {
   if said.size > 0 {
     last = said.size - 1
     every_word_is_said(said[..last], way[..last])
-    prove said == said[..last] + [said[last]]
   }
 }
 
@@ -48,34 +47,23 @@ proof fn choice_is_as_good(
 
   line = draft.words
   beats = draft.line.beats
-  prove readings.is_known(line)
-  prove reviewed.stumbles is not none
   if line.size > 0 {
     found = draft.candidates.map(each => each.reading)
     reading = draft.candidates[chosen].reading
     prove readings.are_best(found, line, beats)
     prove found[chosen] == reading
-    prove readings.is_costed(reading, line, beats)
     every_word_is_said(reviewed.words, readings.way_of(reading.choices, line))
-    way = Way { words: other }
-    prove readings.is_matched(way.words, found, line, beats)
-    prove reading.cost.stumbles <= readings.stumbles_in(other, beats)
     prove rhymes.has_its_endings(draft.candidates[chosen], line)
-    prove reviewed.words.last()?.pronunciation == reading.last_word(line)
     if reading.cost.stumbles == readings.stumbles_in(other, beats) {
       rival = found.find_where(
         each => each.last_word(line) == other.last()
           and each.cost.stumbles == readings.stumbles_in(other, beats)
           and each.cost.from_dictionary <= readings.from_dictionary(other, line)
       ) else 0
-      prove found[rival].last_word(line) == other.last()
-      prove rhymes.has_its_endings(draft.candidates[rival], line)
       prove if chosen <= rival {
         reading.cost.from_dictionary <= readings.from_dictionary(other, line)
       }
     }
-  } else {
-    prove way_in(reviewed.words) == other
   }
 }
 

@@ -63,13 +63,10 @@ proof fn last_cell_is_fewest(
   decreases syllable + beat
 
   if syllable > 0 {
-    prove follows(rows[syllable], rows[syllable - 1], line[syllable - 1], beats)
     last_cell_is_fewest(rows, line, beats, syllable - 1, beat)
     if beat > 0 {
       last_cell_is_fewest(rows, line, beats, syllable, beat - 1)
       last_cell_is_fewest(rows, line, beats, syllable - 1, beat - 1)
-      prove line[..syllable][..syllable - 1] == line[..syllable - 1]
-      prove beats[..beat][..beat - 1] == beats[..beat - 1]
     }
   }
 }
@@ -98,18 +95,11 @@ pub proof fn parts_add_up(
 
   if second.size > 0 {
     earlier = second[..second.size - 1]
-    prove (first + second)[..first.size + second.size - 1] == first + earlier
     parts_add_up(first, earlier, beats, split, end)
     if split < end { parts_add_up(first, earlier, beats, split, end - 1) }
-  } else {
-    prove first + second == first
   }
 
-  if split < end {
-    prove beats[..end][..end - 1] == beats[..end - 1]
-    prove beats[split..end][..end - 1 - split] == beats[split..end - 1]
-    parts_add_up(first, second, beats, split, end - 1)
-  }
+  if split < end { parts_add_up(first, second, beats, split, end - 1) }
 }
 
 // The syllables of some words, and how many of them aren't said the house's way.
@@ -131,46 +121,6 @@ pub proof fn stays_no_dearer(
 ) {
   require follows(next, row, syllable, beats) and is_no_dearer(row, said, beats)
   claim is_no_dearer(next, Said { ..said, syllables: said.syllables + [syllable] }, beats)
-
-  prove every at in 0..=beats.size {
-    next[at].cost.is_at_most(
-      fewest_stumbles(said.syllables + [syllable], beats[..at]),
-      said.from_dictionary,
-    )
-  } by {
-    cell_is_no_dearer(next, row, said, syllable, beats, at)
-  }
-}
-
-proof fn cell_is_no_dearer(
-  next: [Cell],
-  row: [Cell],
-  said: Said,
-  syllable: Syllable,
-  beats: [Beat],
-  at: Int,
-) {
-  require follows(next, row, syllable, beats) and is_no_dearer(row, said, beats)
-  require 0 <= at <= beats.size
-  claim next[at].cost.is_at_most(
-    fewest_stumbles(said.syllables + [syllable], beats[..at]),
-    said.from_dictionary,
-  )
-  decreases at
-
-  prove (said.syllables + [syllable])[..said.syllables.size] == said.syllables
-
-  if at > 0 {
-    cell_is_no_dearer(next, row, said, syllable, beats, at - 1)
-    prove beats[..at][..at - 1] == beats[..at - 1]
-    prove is_cheapest_step(
-      next[at],
-      row[at - 1],
-      row[at],
-      next[at - 1],
-      clashes(syllable, beats[at - 1]),
-    )
-  }
 }
 
 // The cell's cost is enough to say this word from the beat that it began on, up to `end`.
@@ -182,49 +132,4 @@ pub spec fn pays_for(cell: Cell, end: Int, before: [Cell], word: Said, beats: [B
         + fewest_stumbles(word.syllables, beats[cell.first_beat..end])
     and cell.cost.from_dictionary
       == before[cell.first_beat].cost.from_dictionary + word.from_dictionary
-}
-
-pub proof fn still_pays(
-  next: [Cell],
-  row: [Cell],
-  before: [Cell],
-  word: Said,
-  syllable: Syllable,
-  beats: [Beat],
-  choice: Int,
-  end: Int,
-) {
-  require follows(next, row, syllable, beats) and 0 <= end <= beats.size
-  require every at, cell in row {
-    cell.choice == choice and pays_for(cell, at, before, word, beats)
-  }
-
-  claim next[end].choice == choice
-  claim pays_for(
-    next[end],
-    end,
-    before,
-    Said { ..word, syllables: word.syllables + [syllable] },
-    beats,
-  )
-  decreases end
-
-  prove (word.syllables + [syllable])[..word.syllables.size] == word.syllables
-  prove pays_for(row[end], end, before, word, beats)
-
-  if end > 0 {
-    still_pays(next, row, before, word, syllable, beats, choice, end - 1)
-    prove pays_for(row[end - 1], end - 1, before, word, beats)
-    prove is_cheapest_step(
-      next[end],
-      row[end - 1],
-      row[end],
-      next[end - 1],
-      clashes(syllable, beats[end - 1]),
-    )
-    start = next[end].first_beat
-    if start < end {
-      prove beats[start..end][..end - 1 - start] == beats[start..end - 1]
-    }
-  }
 }
