@@ -33,7 +33,7 @@ pub spec fn Entry.has(self, pronunciation: Pronunciation) -> Bool {
 }
 
 // A pronunciation that's in both lists counts as the house's, whichever is read first.
-fn Entry.add(edit self, pronunciation: Pronunciation, source: Source) {
+fn Entry.add(edit self, take pronunciation: Pronunciation, source: Source) {
   claim every each: Pronunciation {
     @has(each) == ((old self).has(each) or each == pronunciation)
   }
@@ -81,7 +81,7 @@ pub fn Lexicon.sorted_keys(self) -> List<Text> {
   @entries.keys().sorted()
 }
 
-pub fn Lexicon.add(edit self, key: Str, pronunciation: Pronunciation, source: Source) {
+pub fn Lexicon.add(edit self, key: Str, take pronunciation: Pronunciation, source: Source) {
   // The word gains this pronunciation and no other, and loses none.
   claim every each: Pronunciation {
     @entry(key).has(each) == ((old self).entry(key).has(each) or each == pronunciation)
@@ -106,7 +106,7 @@ pub spec fn Lexicon.has_from_house(self, record: Record) -> Bool {
   @entry(record.key).house.has(record.pronunciation)
 }
 
-pub fn Lexicon.merge(edit self, records: [Record], source: Source) {
+pub fn Lexicon.merge(edit self, take records: List<Record>, source: Source) {
   // It gains these records and no others, and loses none.
   claim every each: Record { @has(each) == ((old self).has(each) or records.has(each)) }
 
@@ -116,5 +116,5 @@ pub fn Lexicon.merge(edit self, records: [Record], source: Source) {
       == ((old self).has_from_house(each) or (source == :house and records.has(each)))
   }
 
-  for record in records { @add(record.key, record.pronunciation, source) }
+  for record in take records { @add(record.key, take record.pronunciation, source) }
 }

@@ -40,18 +40,22 @@ pub fn look_up(line: Str, merged: Lexicon) -> List<Word> {
   }
 
   var found = List<Word>()
-  for token in without_punctuation(line).words() { found += words_in(token, merged) }
+  for token in without_punctuation(line).words() { add_words(edit found, token, merged) }
   found
 }
 
-fn words_in(token: Str, merged: Lexicon) -> List<Word> {
-  claim is_read(token, result)
-  claim every word in result {
+fn add_words(edit found: List<Word>, token: Str, merged: Lexicon) {
+  claim (old found).is_prefix_of(found) and is_read(token, found)
+  claim every word in found[old found.size..] {
     word.entry.listed() == merged.listed(spelling.key(word.text))
   }
 
-  word = look_up_token(token, merged) else return []
-  if word.entry.is_unknown() and word.text.has('-') { look_up_parts(token, merged) } else { [word] }
+  word = look_up_token(token, merged) else return
+  if word.entry.is_unknown() and word.text.has('-') {
+    found += look_up_parts(token, merged)
+  } else {
+    found.push(word)
+  }
 }
 
 fn look_up_parts(token: Str, merged: Lexicon) -> List<Word> {
