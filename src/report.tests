@@ -37,3 +37,43 @@ test "a damaged verse is reported on or refused, and never panics" (position: u1
   if byte is some(new) { card[at] = new } else { card.truncate(at) }
   _ = report_on(card, samples.merged()).text() catch _ { return }
 }
+
+// The claims begin once punctuation is blanked out and end at the counts, so this starts from the
+// raw text and reads what's printed.
+table SampleWord | text: Str | blank: Str {
+  known          | "Happy"   | ""
+  rhyming        | "CAT"     | ""
+  unknown        | "Zorp"    | "zorp"
+  plural         | "cats"    | "cats"
+  curly          | "y’all"   | "y'all"
+  number         | "40th"    | "40th"
+  symbol         | "&"       | "&"
+}
+
+table Separator | text: Str {
+  space         | " "
+  hyphen        | "-"
+  dash          | "—"
+  dots          | "..."
+  comma         | ", "
+  quotes        | "’ ‘"
+  new_line      | ".\n"
+}
+
+test "the report shows each unknown word, stumble and missed rhyme of the text" (
+  parts: List<(Separator, SampleWord)>,
+) {
+  text = "dog" + parts.map(((separator, word)) => "{separator.text}{word.text}").join("")
+  verse = verses.parse("@ 101 {"A".repeat(text.lines().size)}\n{text}")[0]
+  reviewed = reviews.review(verse, samples.merged())
+  var report = Report.new()
+  report.add("card", verse, reviewed)
+  printed = report.text()
+
+  unknown = parts.map(((_, word)) => "{word.blank}").filter(blank => not blank.is_empty())
+  (body, blanks) = printed.cut_text("add their sounds.\n")
+  expect (blanks else "").lines().map(blank => "{blank}") == Set.of(unknown).keys()
+  expect body.count("?") == unknown.size
+  expect body.count("stumble: ") == reviewed.sum(line => line.stumbles?.size else 0)
+  expect body.count("missed rhyme: ") == reviewed.count(line => line.rhyme is :missed(_))
+}
