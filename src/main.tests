@@ -192,3 +192,15 @@ test "check reports rhymes that are missed or can't be checked" with scenarios {
       """
   })
 }
+
+test "a file whose lines end in a bare CR isn't taken for one long comment" with scenarios {
+  with_tool(() => {
+    expect run_command("check -d cmu", input: ";;; cards\r@ 1 AA\rcat\rdog\r") == CommandResult {
+      exit_code: 2,
+      stderr: "verse: -:1: the line has a control character. Save it as plain UTF-8\n",
+    }
+
+    write_file("house", ";;; mine\rnana  N AE1 N AH0\r")
+    expect run_command("merge -d cmu -H house").exit_code == 2
+  })
+}
