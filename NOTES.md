@@ -25,7 +25,8 @@
 
 ## Other rules that a user would notice
 - The first bad line in any file stops the command, with its file and number, and nothing is printed.
-- Files are UTF-8. A line that isn't is read as Latin-1, and one with a control character is refused.
+- Files are UTF-8. A line that isn't is read as Latin-1, and one with a control character is refused,
+  even if it's a comment. So lines have to end in LF or CR LF.
 - Sounds may be in any alphabet. An ARPAbet vowel with no stress digit is refused, and so is an entry
   with no digit at all, unless it's all ARPAbet consonants, as "hmm" is. That takes no beat, and its
   stress is shown as `-`.

@@ -10,14 +10,14 @@ pub fn lines(contents: [u8]) -> List<Line> {
   for bytes in contents.split('\n') {
     number += 1
     text = unicode.trim_where(decode(bytes), char => is_invisible(char))
-    if text.is_empty() or is_comment(text) { continue }
 
-    // Words are printed back, so they mustn't be able to drive the terminal.
+    // Words are printed back, so they mustn't be able to drive the terminal. And in a comment, a
+    // bare CR would hide the lines after it.
     if text.chars.any(char => char != '\t' and char.is_unsafe_to_print()) {
       fail BadLine { number, message: "the line has a control character. Save it as plain UTF-8" }
     }
 
-    found.push(Line { number, text })
+    if not text.is_empty() and not is_comment(text) { found.push(Line { number, text }) }
   }
 
   found
