@@ -57,3 +57,14 @@ test "a rhyme is unchecked only if a last word is unknown" {
   expect verdicts(reviewed("@ 1 AA\ncat\n{each("zorp", "...")}")) == "unchecked unchecked"
   expect verdicts(reviewed("@ 1 AAA\nzorp\ncat\ndog")) == "unchecked kept missed:cat"
 }
+
+test "a word with punctuation inside it isn't counted as its pieces" {
+  word = each("cat(s)", "c*a*t", "cat\"s", "cat;s")
+  line = reviewed("@ 11 X\n{word}", house: "s  EH1 S\nc  S IY1\nt  T IY1")[0]
+  expect line.stumbles is none and line.words.size == 1
+}
+
+test "a word is matched with any style of apostrophe" {
+  line = reviewed("@ 1 X\ncat{each("′", "‛", "＇", "´", "`")}s", "s  EH1 S\ncat's  K AE1 T S")[0]
+  expect line.stumbles == []
+}
