@@ -42,3 +42,15 @@ test "no letter or digit is dropped" (line: Text) {
   expect split(line).bytes.filter(byte => byte.is_letter() or byte.is_digit())
     == line.bytes.filter(byte => byte.is_letter() or byte.is_digit())
 }
+
+// A piece of a word may well be listed, as every letter is, and would then be counted.
+test "only a space, a dash, an ellipsis, a comma or a slash cuts a run of letters in two" {
+  merged = Lexicon.new()
+  for code in 0..0x2_0000 {
+    mark = Char.of(u32(code)) else continue
+    if not mark.is_space() and not unicode.is_punctuation_or_symbol(mark) { continue }
+    is_break = mark.is_space() or unicode.category(mark).label == "Pd" or mark is '…' | ',' | '/'
+    expect look_up("a{mark}b", merged).size == if is_break { 2 } else { 1 }
+    expect look_up("a{mark}{mark}b", merged).size == if is_break or mark == '.' { 2 } else { 1 }
+  }
+}
