@@ -40,6 +40,8 @@
 - Words are matched without regard to case or the style of apostrophe. Accents count.
 - An apostrophe at either end of a word is kept if the word is listed with it, and is otherwise
   taken for a quotation mark. A final full stop is kept only if the word is unknown without it.
+- Between two letters, only a space, a dash, an ellipsis, a comma or a slash separates words. Any
+  other mark is part of the word, so "friend(s)" is unknown until it's listed.
 - A hyphenated word that isn't listed is read as its parts. No other word is worked out from
   another, not even a plural.
 - Numbers, emoji and symbols such as `&` are words, and are unknown until they're listed.

@@ -9,7 +9,7 @@ pub fn plain(text: Str) -> Text {
   var result = ""
   for char in text.chars {
     match char {
-      '‘' | '’' | 'ʼ' => result.push('\'')
+      '‘' | '’' | '‛' | 'ʼ' | '′' | '´' | '`' | '＇' => result.push('\'')
       '\u{2010}' | '\u{2011}' => result.push('-')
       else => if not unicode.is_default_ignorable(char) { result.push_char(char) }
     }

@@ -75,19 +75,35 @@ fn look_up_parts(token: Str, merged: Lexicon) -> List<Word> {
   found
 }
 
-// Puts a space in place of whatever can't be part of a word.
+// Puts a space in place of whatever isn't part of a word.
 fn without_punctuation(line: Str) -> Text {
   chars = spelling.plain(line).replace("--", " ").replace("..", " ").char_list()
-  var text = ""
-  for at, char in chars {
-    is_in_number = char is ',' | ':' | '/'
-      and 0 < at < chars.size - 1
-      and chars[at - 1].is_digit()
-      and chars[at + 1].is_digit()
-    text.push_char(if is_silent(char) and not is_in_number { ' ' } else { char })
+  var text = "", at = 0
+  for run in chars.chunks_by(char => is_silent(char)) {
+    if not is_silent(run[0]) or is_inside_word(chars[..at], run, chars[at + run.size..]) {
+      for char in run { text.push_char(char) }
+    } else {
+      text.push(' ')
+    }
+
+    at += run.size
   }
 
   text
+}
+
+// To cut "friend(s)" or "1,000" at its marks would be to count pieces that aren't words.
+fn is_inside_word(before: [Char], marks: [Char], after: [Char]) -> Bool {
+  (some(left), some(right)) = (before.last(), after.first()) else return false
+  if marks is [',' | '/'] { return left.is_digit() and right.is_digit() }
+
+  not marks.any(mark => separates_words(mark))
+    and not unicode.is_punctuation_or_symbol(left)
+    and not unicode.is_punctuation_or_symbol(right)
+}
+
+fn separates_words(mark: Char) -> Bool {
+  mark.is_space() or mark is ',' | '/' | '…' or unicode.category(mark).label == "Pd"
 }
 
 // Digits and symbols are read aloud. To drop one would be to guess that it has no syllables.
