@@ -68,3 +68,13 @@ test "a word is matched with any style of apostrophe" {
   line = reviewed("@ 1 X\ncat{each("′", "‛", "＇", "´", "`")}s", "s  EH1 S\ncat's  K AE1 T S")[0]
   expect line.stumbles == []
 }
+
+test "a house abbreviation is used, though the dictionary has the word without its full stop" {
+  lines = reviewed("@ 1000/01 X\nCat.\nthe cat.", house: "cat.  K AE1 T AH0 G ER0 IY0")
+  expect lines.map(line => last_sounds(line)) == ["K AE1 T AH0 G ER0 IY0", "K AE1 T"]
+}
+
+test "a house entry that's spelled with punctuation is used" {
+  line = reviewed("@ 11 X\n(w/ cat)", house: "w  D AH1 B AH0 L Y UW0\nw/  W IH1 DH")[0]
+  expect line.words.map(word => word.text) == ["w/", "cat"] and line.stumbles == []
+}
