@@ -54,3 +54,31 @@ test "only a space, a dash, an ellipsis, a comma or a slash cuts a run of letter
     expect look_up("a{mark}{mark}b", merged).size == if is_break or mark == '.' { 2 } else { 1 }
   }
 }
+
+table Mark | text: Str {
+  bare     | ""
+  stop     | "."
+  quote    | "’"
+  hyphen   | "-"
+  slash    | "/"
+  bang     | "!"
+  bracket  | ")"
+}
+
+table Setting | before: Str | after: Str {
+  alone       | ""          | ""
+  in_list     | "so "       | ", so"
+  quoted      | "“"         | "”"
+  sentence    | "("         | "?)"
+}
+
+test "a house entry comes first wherever a verse has its spelling" {
+  word = "{each(Mark.all).text}a{each(Mark.all).text}b{each(Mark.all).text}"
+  setting = each(Setting.all)
+
+  var merged = Lexicon.new()
+  merged.merge(word_lists.parse("a AH1\nb AH1\nab AH1\n{word} AH1"), :dictionary)
+  merged.merge(word_lists.parse("{word} OW1"), :house)
+  found = look_up("{setting.before}{word}{setting.after}", merged).filter(each => each.text != "so")
+  expect found.map(each => each.entry.alternates()[0].text()) == ["OW1"]
+}
