@@ -39,7 +39,9 @@
 - A blank house entry doesn't hide the dictionary's pronunciations of that word.
 - Words are matched without regard to case or the style of apostrophe. Accents count.
 - An apostrophe at either end of a word is kept if the word is listed with it, and is otherwise
-  taken for a quotation mark. A final full stop is kept only if the word is unknown without it.
+  taken for a quotation mark. Most other marks are kept in the same way, as in "w/" or "Yahoo!".
+- A full stop or a hyphen at either end is kept only if the house lists the word with it, or the
+  word is unknown without it. It may just be punctuation, so "Sun." can still be said as "sun" is.
 - Between two letters, only a space, a dash, an ellipsis, a comma or a slash separates words. Any
   other mark is part of the word, so "friend(s)" is unknown until it's listed.
 - A hyphenated word that isn't listed is read as its parts. No other word is worked out from

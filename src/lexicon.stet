@@ -52,6 +52,20 @@ fn Entry.add(edit self, take pronunciation: Pronunciation, source: Source) {
   }
 }
 
+pub spec fn Entry.is_union_of(self, first: Entry, second: Entry) -> Bool {
+  every each: Pronunciation {
+    @has(each) == (first.has(each) or second.has(each))
+      and @house.has(each) == (first.house.has(each) or second.house.has(each))
+  }
+}
+
+pub fn Entry.add_all(edit self, other: Entry) {
+  claim @is_union_of(old self, other)
+
+  for each in other.house { @add(each, :house) }
+  for each in other.dictionary { @add(each, :dictionary) }
+}
+
 // One line of a word list.
 pub data Record { key: Text, pronunciation: Pronunciation }
 
