@@ -68,3 +68,17 @@ test "whatever is accepted is listed in a form that reads back" (word: Text) {
   listed = merged("{word} K AE1 T") catch _ { return }
   expect merged(listed) == listed
 }
+
+test "an invisible character in the sounds doesn't make a second pronunciation" {
+  house = each("cat K\u{200b} AE1 T", "cat \u{feff} K AE1 T", "cat K AE1\u{ad} T")
+  expect merged("cat K AE1 T", house) == "cat  K AE1 T\n"
+}
+
+test "how an accent was typed doesn't make a second pronunciation" {
+  expect merged("bon b \u{f5}1", house: "bon b o\u{303}1").lines().size == 1
+}
+
+test "punctuation among the sounds doesn't make a second pronunciation" {
+  house = each("cat K AE1 T.", "cat /K AE1 T/", "cat K AE1 T ?", "cat K AE1 T ;;;", "at \"AE1 T\"")
+  expect merged("cat K AE1 T", house) fails BadLine { number: 1, .. }
+}
