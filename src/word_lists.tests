@@ -82,3 +82,24 @@ test "punctuation among the sounds doesn't make a second pronunciation" {
   house = each("cat K AE1 T.", "cat /K AE1 T/", "cat K AE1 T ?", "cat K AE1 T ;;;", "at \"AE1 T\"")
   expect merged("cat K AE1 T", house) fails BadLine { number: 1, .. }
 }
+
+test "no invisible character or ASCII mark, anywhere in the sounds, lists a pronunciation twice" {
+  sounds = "HH AE1 P IY0"
+  at = each(0..=sounds.size)
+  for code in 0..0x1_0000 {
+    stray = Char.of(u32(code)) else continue
+    is_mark = code < 128 and unicode.is_punctuation_or_symbol(stray)
+    if not is_mark and not unicode.is_default_ignorable(stray) { continue }
+
+    // A # that begins a field begins a comment.
+    if stray == '#' and (at == 0 or sounds[at - 1] == ' ') { continue }
+
+    house = "happy {sounds[..at]}{stray}{sounds[at..]}"
+    listed = merged("happy {sounds}", house) catch _ {
+      expect is_mark or stray.is_unsafe_to_print()
+      continue
+    }
+
+    expect listed == "happy  {sounds}\n"
+  }
+}
