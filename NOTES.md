@@ -34,6 +34,8 @@
   its first letter. That catches `AHO` for `AH0`, and the `ann` of an entry for `mary ann`.
 - A first sound that has no digit and isn't in capitals is refused as a second word, as in
   `vitamin d`, if all the others are ARPAbet in capitals.
+- An entry that's ARPAbet but for some punctuation, as in `K AE1 T.`, is refused. Invisible
+  characters in a sound are ignored, and so is how an accent was typed.
 - Variant numbers are only labels. Each list's own order decides, and `merge` numbers them afresh.
 - `merge` sorts by word, prints words in lower case, and leaves out comments and blank entries.
 - A blank house entry doesn't hide the dictionary's pronunciations of that word.

@@ -1,5 +1,6 @@
 // A pronunciation is a list of sounds, such as HH AE1 P IY0. Each sound that has a stress digit is
 // the vowel of one syllable.
+import unicode
 
 pub table Stress | digit: Str {
   unstressed     | "0"
@@ -15,6 +16,7 @@ pub type SoundError =
   | vowel_without_stress(Text)
   | not_a_consonant(Text)
   | second_word(Text)
+  | stray_mark(Text)
   | no_syllables
 
 pub fn SoundError.message(self) -> Text {
@@ -24,6 +26,7 @@ pub fn SoundError.message(self) -> Text {
     :not_a_consonant(sound) =>
       "{sound} isn't a consonant: a vowel ends in 0, 1 or 2, and an entry is for one word"
     :second_word(field) => "{field} looks like a second word, since the sounds are in capitals"
+    :stray_mark(sound) => "{sound} has a stray mark, since the sounds are otherwise ARPAbet"
     :no_syllables => "none of the sounds has a stress digit"
   }
 }
@@ -40,7 +43,8 @@ const stress_digits = ascii_set("012")
 
 fn parse_sound(field: Str) -> Sound {
   stress = Stress.all.first_where(each => field.ends_with(each.digit))
-  name = (if stress is some(found) { field.trim_suffix(found.digit) } else { field }).upper_ascii()
+  written = if stress is some(found) { field.trim_suffix(found.digit) } else { field }
+  name = unicode.nfd(written).upper_ascii()
   if name.is_empty() or name.bytes.any(byte => byte.is_digit()) { fail SoundError.malformed(field) }
 
   if stress is none and arpabet_vowels.has(name) { fail SoundError.vowel_without_stress(name) }
@@ -65,6 +69,23 @@ fn begins_with_word(fields: [Str]) -> Bool {
     and fields[1..].all(field => is_arpabet_in_capitals(field))
 }
 
+fn Sound.is_arpabet_but_for_marks(self) -> Bool {
+  name = unicode.split_where(@name, char => unicode.is_punctuation_or_symbol(char)).join("")
+  if @stress is none {
+    name.is_empty() or arpabet_consonants.has(name)
+  } else {
+    arpabet_vowels.has(name)
+  }
+}
+
+// Other alphabets use marks as sounds, but the full stop of "K AE1 T." is a slip.
+fn with_stray_mark(sounds: [Sound]) -> Sound? {
+  marked = try sounds.first_where(
+    sound => sound.name.chars.any(char => unicode.is_punctuation_or_symbol(char))
+  )
+  if sounds.all(sound => sound.is_arpabet_but_for_marks()) { marked } else { none }
+}
+
 // Reads one sound from each field.
 pub fn parse(fields: [Str]) -> Pronunciation {
   require fields.size > 0
@@ -84,6 +105,8 @@ pub fn parse(fields: [Str]) -> Pronunciation {
   }
 
   if begins_with_word(fields) { fail SoundError.second_word(fields[0]) }
+
+  if with_stray_mark(sounds) is some(odd) { fail SoundError.stray_mark(odd.name) }
 
   Pronunciation { sounds }
 }

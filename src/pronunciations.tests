@@ -16,6 +16,10 @@ test "sounds needn't be ARPAbet's" {
   expect said(sounds).stresses() == [:primary]
 }
 
+test "a mark can be a sound in another alphabet" {
+  expect said(each("k \{1 t", "b ^1 ? n", "k' a1 t")).stresses() == [:primary]
+}
+
 test "a slip that would change the syllable count is refused" {
   expect said("HH AE1 P IY") fails :vowel_without_stress("IY")
   expect said("K AE3 T") fails :malformed("AE3")

@@ -12,7 +12,8 @@ pub fn parse(contents: [u8]) -> List<Record> {
 
 // Returns none for a blank entry.
 fn parse_line(line: Line) -> Record? {
-  fields = unicode.words(line.text)
+  text = spelling.plain(line.text)
+  fields = unicode.words(text)
   key = without_variant(spelling.key(fields[0]))
   if key.is_empty() or input.is_comment(key) or without_variant(key) != key {
     fail BadLine { number: line.number, message: "expected a word, and at most one variant number" }
