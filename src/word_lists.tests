@@ -103,3 +103,7 @@ test "no invisible character or ASCII mark, anywhere in the sounds, lists a pron
     expect listed == "happy  {sounds}\n"
   }
 }
+
+test "SAMPA's s and S aren't taken for one sound" {
+  expect merged("mess m E1 s\nmesh m E1 S") fails BadLine { number: 1, .. }
+}
