@@ -107,3 +107,22 @@ test "no invisible character or ASCII mark, anywhere in the sounds, lists a pron
 test "SAMPA's s and S aren't taken for one sound" {
   expect merged("mess m E1 s\nmesh m E1 S") fails BadLine { number: 1, .. }
 }
+
+table SampaSound | text: Str {
+  fleece         | "i1"
+  kit            | "I1"
+  see            | "s"
+  she            | "S"
+  sum            | "m"
+  sung           | "N"
+}
+
+test "a list in SAMPA is refused, or else loses no pronunciation" (words: List<List<SampaSound>>) {
+  entries = words.map(sounds => "word b @0 {sounds.map(sound => sound.text).join(" ")}")
+  listed = merged(entries.join("\n")) catch _ {
+    expect words.any(sounds => sounds.any(sound => sound is :kit | :she | :sung))
+    return
+  }
+
+  expect listed.lines().size == Set.of(words).size
+}
