@@ -36,6 +36,8 @@
   `vitamin d`, if all the others are ARPAbet in capitals.
 - An entry that's ARPAbet but for some punctuation, as in `K AE1 T.`, is refused. Invisible
   characters in a sound are ignored, and so is how an accent was typed.
+- The case of a sound's letters is ignored, and `merge` prints A to Z in capitals. So an entry that
+  mixes both cases is refused, as SAMPA's `m E1 s` is, unless it's ARPAbet.
 - Variant numbers are only labels. Each list's own order decides, and `merge` numbers them afresh.
 - `merge` sorts by word, prints words in lower case, and leaves out comments and blank entries.
 - A blank house entry doesn't hide the dictionary's pronunciations of that word.

@@ -17,6 +17,7 @@ pub type SoundError =
   | not_a_consonant(Text)
   | second_word(Text)
   | stray_mark(Text)
+  | mixed_case
   | no_syllables
 
 pub fn SoundError.message(self) -> Text {
@@ -27,6 +28,7 @@ pub fn SoundError.message(self) -> Text {
       "{sound} isn't a consonant: a vowel ends in 0, 1 or 2, and an entry is for one word"
     :second_word(field) => "{field} looks like a second word, since the sounds are in capitals"
     :stray_mark(sound) => "{sound} has a stray mark, since the sounds are otherwise ARPAbet"
+    :mixed_case => "the sounds mix capitals and small letters, but case can't tell sounds apart"
     :no_syllables => "none of the sounds has a stress digit"
   }
 }
@@ -86,6 +88,11 @@ fn with_stray_mark(sounds: [Sound]) -> Sound? {
   if sounds.all(sound => sound.is_arpabet_but_for_marks()) { marked } else { none }
 }
 
+fn has_both_cases(fields: [Str]) -> Bool {
+  fields.any(field => field.bytes.any(byte => byte is 'a'..='z'))
+    and fields.any(field => field.bytes.any(byte => byte is 'A'..='Z'))
+}
+
 // Reads one sound from each field.
 pub fn parse(fields: [Str]) -> Pronunciation {
   require fields.size > 0
@@ -107,6 +114,11 @@ pub fn parse(fields: [Str]) -> Pronunciation {
   if begins_with_word(fields) { fail SoundError.second_word(fields[0]) }
 
   if with_stray_mark(sounds) is some(odd) { fail SoundError.stray_mark(odd.name) }
+
+  // Case is ignored, which would make one sound of SAMPA's s and S.
+  if has_both_cases(fields) and not sounds.all(sound => sound.is_arpabet_but_for_marks()) {
+    fail SoundError.mixed_case
+  }
 
   Pronunciation { sounds }
 }

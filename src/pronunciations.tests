@@ -9,10 +9,13 @@ test "each stress digit marks a syllable" {
 test "case doesn't make a different pronunciation" {
   expect said("k ae1 t") == said("K AE1 T")
   expect said("k ae1 t").text() == "K AE1 T"
+  expect said("K Ae1 t") == said("K AE1 T")
 }
 
+test "an alphabet in which case may matter is refused" { expect said("b I1 N") fails :mixed_case }
+
 test "sounds needn't be ARPAbet's" {
-  sounds = each("k æ1 t", "tʃ aɪ1 m", "b I1 N", "j oy1", "y oo1", "L AA1 KH", "Y UW1")
+  sounds = each("k æ1 t", "tʃ aɪ1 m", "j oy1", "y oo1", "L AA1 KH", "Y UW1")
   expect said(sounds).stresses() == [:primary]
 }
 
