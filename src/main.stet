@@ -106,7 +106,12 @@ spec fn has_found_fault() -> Bool {
   any reviews.review(_, _) returned lines { lines.any(line => is_faulty(line)) }
 }
 
+spec fn was_reviewed(verse: Verse, merged: Lexicon) -> Bool {
+  any reviews.review(reviewed, used) returned _ { reviewed == verse and identical(used, merged) }
+}
+
 fn check_verse(edit report: Report, name: Str, verse: Verse, merged: Lexicon) {
+  claim was_reviewed(verse, merged)
   claim has_blanks(report, verse, merged) and keeps_blanks(old report, report)
   claim report.has_fault() == ((old report).has_fault() or has_found_fault())
 
@@ -116,6 +121,19 @@ fn check_verse(edit report: Report, name: Str, verse: Verse, merged: Lexicon) {
 
 // Reads standard input if there's no path.
 fn check_file(edit report: Report, name: Str, path: Path?, merged: Lexicon) {
+  // All that's read is parsed, and each of its verses is reviewed.
+  claim if succeeds {
+    any io.reader_or_stdin(opened) returned _ { opened == path }
+  }
+
+  claim if succeeds {
+    any io.Reader.read_all(_, _) returned contents {
+      any verses.parse(parsed) returned found {
+        parsed == contents and every verse in found { was_reviewed(verse, merged) }
+      }
+    }
+  }
+
   claim if succeeds {
     keeps_blanks(old report, report) and every verses.parse(_) returned found {
       every verse in found { has_blanks(report, verse, merged) }
@@ -130,13 +148,18 @@ fn check_file(edit report: Report, name: Str, path: Path?, merged: Lexicon) {
   found = verses.parse(contents) catch line { fail BadFile { name, line } }
   for at, verse in found {
     invariant every done in found[..at] { has_blanks(report, done, merged) }
+    invariant every done in found[..at] { was_reviewed(done, merged) }
 
     check_verse(edit report, name, verse, merged)
   }
 }
 
 fn check(files: [cli.FileOrDash], merged: Lexicon) -> u8 {
-  // No file that's named is skipped.
+  // No file that's named is skipped, and nor is standard input if none is.
+  claim if succeeds and files.is_empty() {
+    any check_file(_, _, path, _) returned _ { path is none }
+  }
+
   claim if succeeds {
     every file in files {
       any check_file(_, _, path, _) returned _ { path == file.path() }
@@ -203,6 +226,10 @@ fn run(options: Options) -> u8 {
 }
 
 fn main() -> u8 {
+  // The command's exit code is the program's, and a command that fails is never taken to pass.
+  claim every run(_) returned code { result == code }
+  claim if result == 0 { run returned 0 }
+
   options = cli.read<Options>("verse") catch e { return cli.report(e) }
   run(options) catch e {
     message = match e {
