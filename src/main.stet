@@ -157,12 +157,14 @@ fn check_file(edit report: Report, name: Str, path: Path?, merged: Lexicon) {
 fn check(files: [cli.FileOrDash], merged: Lexicon) -> u8 {
   // No file that's named is skipped, and nor is standard input if none is.
   claim if succeeds and files.is_empty() {
-    any check_file(_, _, path, _) returned _ { path is none }
+    any check_file(_, _, path, used) returned _ { path is none and identical(used, merged) }
   }
 
   claim if succeeds {
     every file in files {
-      any check_file(_, _, path, _) returned _ { path == file.path() }
+      any check_file(_, _, path, used) returned _ {
+        path == file.path() and identical(used, merged)
+      }
     }
   }
 
