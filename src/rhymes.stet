@@ -55,6 +55,7 @@ pub fn endings(pronunciation: Pronunciation) -> List<Ending> {
     else sounds.find_last_where(sound => sound.stress == :unstressed)
     else 0
 
+  // This ties the rule for where a rhyme begins to the test in the loop.
   prove every at in 0..sounds.size {
     can_begin_rhyme(sounds, at) == (at == start or (at > start and sounds[at].stress == :secondary))
   }
@@ -111,6 +112,8 @@ pub fn candidates(line: [Word], beats: [Beat]) -> List<Candidate> {
   best = readings.best(line, beats)
   spec unsorted = best
   sorted = best.sorted_by(reading => reading.cost)
+
+  // Sorting keeps the same readings, so they're still the best.
   prove if line.size > 0 and readings.is_known(line) { readings.are_best(sorted, line, beats) } by {
     readings.order_is_ignored(unsorted, sorted, line, beats)
   }

@@ -72,6 +72,7 @@ proof fn add_syllable(
       rhythm.is_no_dearer(next, joined(start, longer), beats)
     }
   } by {
+    // What holds for one more syllable of a line holds for any start to it.
     rhythm.stays_no_dearer(next, row, joined(start, word), syllable, beats)
   }
 }
