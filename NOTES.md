@@ -1,6 +1,14 @@
 # Notes
 
 ## Open questions about the spec
+- **Should a scheme in which no letter repeats be refused?** Here it asks for no rhymes, since a
+  scheme starts afresh when it runs out. So `AB` over four lines isn't `ABAB`, and passes whatever
+  they end in. So do `A B A B`, which is `A` and a title, and a four-line verse headed `@ 01 Love`.
+  Refusing them would make a writer spell an unrhymed verse `X` and not `ABCD`.
+- **Is it a guess to read a word without its hyphen, apostrophe or slash?** Here it isn't. That suits
+  "snow-white", 'love' in quotes and "and/or". But unless they're listed, "th'" and "w/" are read as
+  the letters, "bless-ed" as "bless" and "Ed", and ".5" as "5". To make all of those unknown would
+  mean listing each compound, and each word that begins or ends a quotation.
 - **Does a house entry replace the dictionary's pronunciations of its word?** Here it doesn't. The
   spec calls house entries "additions", so they go first and win every tie. A dictionary
   pronunciation is still chosen if it saves a stumble or a rhyme.
@@ -12,6 +20,9 @@
 - **May an entry use any alphabet?** The spec names none, so here it may. The price is that some
   slips look like sounds: the `D` of `VITAMIN D  V AY1 T…`, a misspelled consonant, or a vowel such
   as `ə` with no digit. Allowing only ARPAbet would catch the last two.
+- **Must two spaces or a tab follow an entry's word?** Here one space will do, so some two-word
+  entries pass as the first word's: `VITAMIN D` above, `sweet 16` as a variant number, and a blank
+  `plan b` as "plan" with no syllables. A wider gap would catch them, but newer CMU files have none.
 
 ## Rules that must always hold
 1. A word that's in neither list is never given a syllable count. Its line's rhythm isn't judged,
