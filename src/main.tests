@@ -204,3 +204,47 @@ test "a file whose lines end in a bare CR isn't taken for one long comment" with
     expect run_command("merge -d cmu -H house").exit_code == 2
   })
 }
+
+const short_words = "CAT  K AE1 T\nDAY  D EY1\nDOG  D AO1 G\nHAT  HH AE1 T\nLOVE  L AH1 V\n"
+
+test "a scheme that checks no rhyme stops the command" with scenarios {
+  with_tool(() => {
+    (written, scheme) = each(("AB Slip", "AB"), ("A B A B", "A"), ("Love", "Love"))
+    write_file("words", short_words)
+    write_file("card", "@ 1 AA Good\ncat\nhat\n@ 1 {written}\ncat\ndog\nday\nlove\n")
+    expect run_command("check -d words card") == CommandResult {
+      exit_code: 2,
+      stderr: "verse: card:4: the scheme {scheme} checks no rhyme:"
+        + " write it in full without spaces, as ABAB, or as X for no rhyme\n",
+    }
+  })
+}
+
+test "a scheme with one rhyme, or of just X and -, is accepted with any title" with scenarios {
+  with_tool(() => {
+    write_file("words", short_words)
+    write_file("card", "@ 1 AbCB Love\ndog\ncat\nday\nhat\n@ 1 x- A B\ndog\nlove\n")
+    expect run_command("check -d words card") == CommandResult {
+      stdout: """
+        card:1: Love
+            2 A  dog
+                 1
+            3 B  cat
+                 1
+            4 C  day
+                 1
+            5 B  hat
+                 1
+
+        card:6: A B
+            7 -  dog
+                 1
+            8 -  love
+                 1
+
+        6 lines: 0 stumbles, 0 missed rhymes, 0 unknown words
+
+        """,
+    }
+  })
+}
