@@ -16,7 +16,31 @@ const expected_header = "expected a header such as \"@ 01010101/010101 ABCB Titl
 
 fn is_header(line: Line) -> Bool { line.text.starts_with("@") }
 
+// It takes two lines to rhyme.
+spec fn asks_for_rhyme(lines: [VerseLine]) -> Bool {
+  any a in 0..lines.size {
+    any b in 0..a {
+      lines[a].group is not none and lines[a].group == lines[b].group
+    }
+  }
+}
+
+spec fn is_marked_unrhymed(header: Line) -> Bool {
+  unicode.words(header.text.trim_prefix("@")).get(1) is some(scheme)
+    and scheme.char_list().all(letter => letter is 'X' | 'x' | '-')
+}
+
 pub fn parse(contents: [u8]) -> List<Verse> {
+  // A verse has no rhyme asked of it just when its scheme is all X and -.
+  claim if succeeds {
+    every verse in result {
+      any header in input.lines(contents) {
+        header.number == verse.header_number
+          and asks_for_rhyme(verse.lines) != is_marked_unrhymed(header)
+      }
+    }
+  }
+
   lines = input.lines(contents)
   var verses = List<Verse>(), start = 0
   while start < lines.size {

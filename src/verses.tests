@@ -33,3 +33,15 @@ test "a verse that has lost a line is refused" {
   expect parse("@ 1/0 A\na\nb\nc") fails BadLine { number: 1, .. }
   expect parse("@ 1 A\na\n@ 1 A") fails BadLine { number: 3, message: "the verse has no lines" }
 }
+
+test "a short scheme is accepted just when it pairs two lines, or is all X and -" {
+  marks = List.filled_by(each(1..=4), _ => each("A", "a", "B", "X", "x", "-"))
+  card = "@ 1 {marks.join("")}{"\nline".repeat(12)}"
+  a_lines = marks.count(mark => mark is "A" | "a")
+  b_lines = marks.count(mark => mark == "B")
+  if a_lines >= 2 or b_lines >= 2 or a_lines + b_lines == 0 {
+    expect parse(card).size == 1
+  } else {
+    expect parse(card) fails BadLine { number: 1, .. }
+  }
+}
