@@ -1,10 +1,6 @@
 # Notes
 
 ## Open questions about the spec
-- **Should a scheme in which no letter repeats be refused?** Here it asks for no rhymes, since a
-  scheme starts afresh when it runs out. So `AB` over four lines isn't `ABAB`, and passes whatever
-  they end in. So do `A B A B`, which is `A` and a title, and a four-line verse headed `@ 01 Love`.
-  Refusing them would make a writer spell an unrhymed verse `X` and not `ABCD`.
 - **Is it a guess to read a word without its hyphen, apostrophe or slash?** Here it isn't. That suits
   "snow-white", 'love' in quotes and "and/or". But unless they're listed, "th'" and "w/" are read as
   the letters, "bless-ed" as "bless" and "Ed", and ".5" as "5". To make all of those unknown would
@@ -33,6 +29,7 @@
 5. I'm told of a stumble only if no way of saying the line avoids it, and a line that stumbles is
    never passed.
 6. Lines are passed as rhyming only if they end in the same sounds.
+7. A verse has no rhyme asked of it only if its scheme is all `X` and `-`.
 
 ## Other rules that a user would notice
 - The first bad line in any file stops the command, with its file and number, and nothing is printed.

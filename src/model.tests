@@ -1,5 +1,6 @@
 // Compares the review of a generated verse with a model that tries every way to say it. The model
 // works on the text of the sounds, and calls none of the program's code.
+import ./input { BadLine }
 import ./lexicon { Lexicon }
 import ./reviews
 import ./verses
@@ -227,6 +228,12 @@ fn real_review(lines: [Line], scheme: [Letter], records: [Record]) -> List<revie
 }
 
 fn check_verse(lines: [Line], scheme: [Letter], records: [Record]) {
+  letters = scheme.filter(letter => letter != :free)
+  if not letters.is_empty() and Set.of(letters).size == letters.size {
+    expect real_review(lines, scheme, records) fails BadLine { number: 1, .. }
+    return
+  }
+
   reviewed = real_review(lines, scheme, records)
   expect reviewed.size == lines.size
 

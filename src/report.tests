@@ -64,7 +64,8 @@ test "the report shows each unknown word, stumble and missed rhyme of the text" 
   parts: List<(Separator, SampleWord)>,
 ) {
   text = "dog" + parts.map(((separator, word)) => "{separator.text}{word.text}").join("")
-  verse = verses.parse("@ 101 {"A".repeat(text.lines().size)}\n{text}")[0]
+  scheme = if text.has('\n') { "A".repeat(text.lines().size) } else { "X" }
+  verse = verses.parse("@ 101 {scheme}\n{text}")[0]
   reviewed = reviews.review(verse, samples.merged())
   var report = Report.new()
   report.add("card", verse, reviewed)

@@ -54,6 +54,10 @@ pub fn parse(contents: [u8]) -> List<Verse> {
 }
 
 fn parse_header(line: Line) -> Header {
+  claim if succeeds {
+    result.number == line.number and has_rhyme(result.scheme) != is_marked_unrhymed(line)
+  }
+
   number = line.number
   fields = unicode.words(line.text.trim_prefix("@"))
   if not is_header(line) or fields.size < 2 { fail BadLine { number, message: expected_header } }
@@ -61,7 +65,7 @@ fn parse_header(line: Line) -> Header {
   Header {
     number,
     patterns: fields[0].split('/').map(pattern => parse_pattern(pattern, number)),
-    scheme: fields[1].upper_ascii().char_list().map(letter => parse_letter(letter, number)),
+    scheme: parse_scheme(fields[1], number),
     title: fields[2..].join(" "),
   }
 }
@@ -72,6 +76,25 @@ fn parse_pattern(pattern: Str, number: Int) -> List<Beat> {
   }
 
   pattern.char_list().map(digit => if digit == '1' { Beat.strong } else { Beat.weak })
+}
+
+fn parse_scheme(written: Str, number: Int) -> List<Char?> {
+  scheme = written.char_list().map(letter => parse_letter(letter.upper_ascii(), number))
+  if not has_rhyme(scheme) and scheme.any(letter => letter is not none) {
+    message = "the scheme {written} checks no rhyme:"
+      + " write it in full without spaces, as ABAB, or as X for no rhyme"
+    fail BadLine { number, message }
+  }
+
+  scheme
+}
+
+fn has_rhyme(scheme: [Char?]) -> Bool {
+  for at, letter in scheme {
+    if letter is not none and scheme[..at].has(letter) { return true }
+  }
+
+  false
 }
 
 // Returns none for a line that needn't rhyme.
@@ -87,6 +110,10 @@ fn parse_letter(letter: Char, number: Int) -> Char? {
 }
 
 fn Header.apply_to(self, body: [Line]) -> Verse {
+  claim if succeeds {
+    result.header_number == @number and asks_for_rhyme(result.lines) == has_rhyme(@scheme)
+  }
+
   if body.is_empty() {
     fail BadLine { number: @number, message: "the verse has no lines" }
   }

@@ -20,8 +20,8 @@ test "X and - mark lines that needn't rhyme" {
 }
 
 test "a bad header is refused by its line number" {
-  header = each("@", "@ 01", "@ 02 A", "@ 01/ A", "@ AA 01", "@ 01 A1", "@ 01 É", "01 A")
-  expect parse("\n{header}\none\ntwo") fails BadLine { number: 2, .. }
+  header = each("@", "@ 01", "@ 02 AA", "@ 01/ AA", "@ AA 01", "@ 01 AA1", "@ 01 ÉÉ", "01 AA")
+  expect parse("\n{header}\na\nb\nc\nd\ne\nf") fails BadLine { number: 2, .. }
 }
 
 test "a verse that has lost a line is refused" {
@@ -30,8 +30,8 @@ test "a verse that has lost a line is refused" {
     message: "the rhyme scheme is for 4 lines at a time, but the verse has 3",
   }
 
-  expect parse("@ 1/0 A\na\nb\nc") fails BadLine { number: 1, .. }
-  expect parse("@ 1 A\na\n@ 1 A") fails BadLine { number: 3, message: "the verse has no lines" }
+  expect parse("@ 1/0 X\na\nb\nc") fails BadLine { number: 1, .. }
+  expect parse("@ 1 X\na\n@ 1 X") fails BadLine { number: 3, message: "the verse has no lines" }
 }
 
 test "a short scheme is accepted just when it pairs two lines, or is all X and -" {
