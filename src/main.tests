@@ -248,3 +248,19 @@ test "a scheme with one rhyme, or of just X and -, is accepted with any title" w
     }
   })
 }
+
+test "a mistyped sound stops the command, and is named" with scenarios {
+  with_tool(() => {
+    (entry, sound) = each(
+      ("nana N AE1 N ə", "ə"),
+      ("nana N AE1 N0 AH0", "N0"),
+      ("sent S EH1 NT", "NT"),
+      ("cat K AE1 TT", "TT"),
+    )
+    write_file("list", "went W EH1 N T\n{entry}\n")
+    command = "{each("merge", "check")} {each("-d list", "-d cmu -H list")}"
+    ran = run_command(command, input: "@ 1 X\nNana\n")
+    expect ran.exit_code == 2 and ran.stdout == ""
+    expect ran.stderr.starts_with("verse: list:2: {sound} ")
+  })
+}
