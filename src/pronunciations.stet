@@ -8,8 +8,17 @@ pub table Stress | digit: Str {
   secondary      | "2"
 }
 
-pub data Sound { name: Text, stress: Stress? }
+pub type Sound { pub readonly name: Text, pub readonly stress: Stress? }
+  // It's one of the 39, and has a stress just when it's a vowel.
+  claim arpabet_vowels.has(@name) or arpabet_consonants.has(@name)
+  claim (@stress is not none) == arpabet_vowels.has(@name)
+
 pub data Pronunciation { sounds: List<Sound> } where sounds.size > 0
+
+// A spec function needs a value even for a choice that's out of range.
+pub spec fn placeholder() -> Pronunciation {
+  Pronunciation { sounds: [Sound { name: "M", stress: none }] }
+}
 
 pub type SoundError =
   | malformed(Text)

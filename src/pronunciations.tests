@@ -51,3 +51,22 @@ test "a second word isn't taken for a sound" {
   expect said("d V AY1 T AH0 M IH0 N D IY1") fails :second_word("d")
   expect said("Jr JH AA1 N JH UW1 N Y ER0") fails :second_word("Jr")
 }
+
+// The claims on Sound use the program's own lists, so this has the owner's.
+test "just the 39 sounds are accepted, in any case, and only a vowel has a digit" {
+  vowels = "AA AE AH AO AW AY EH ER EY IH IY OW OY UH UW".words().list()
+  consonants = "B CH D DH F G HH JH K L M N NG P R S SH T TH V W Y Z ZH".words().list()
+  letters =
+    "ABCDEFGHIJKLMNOPQRSTUVWXYZabcdefghijklmnopqrstuvwxyzəæ.@".char_list().map(letter => "{letter}")
+  digit = each("", "0", "1", "2", "3", "11")
+  for name in letters + letters.flat_map(first => letters.map(second => first + second)) {
+    sounds = "AH0 {name}{digit}"
+    capitals = name.upper_ascii()
+    if (digit == "" and consonants.has(capitals))
+        or (digit is "0" | "1" | "2" and vowels.has(capitals)) {
+      expect said(sounds).text() == sounds.upper_ascii()
+    } else {
+      expect said(sounds) fails _
+    }
+  }
+}

@@ -127,8 +127,7 @@ spec fn traced(cell: Cell, rows: [List<Cell>]) -> [Int] {
 // The pronunciations that some choices stand for, from the start of the line.
 pub spec fn way_of(choices: [Int], line: [Word]) -> [Pronunciation] {
   range_list(0, choices.size)
-    .map(at => line.get(at)?.entry.listed().get(choices[at])
-      else Pronunciation { sounds: [pronunciations.Sound { name: "", stress: none }] })
+    .map(at => line.get(at)?.entry.listed().get(choices[at]) else pronunciations.placeholder())
 }
 
 pub spec fn are_choices(choices: [Int], line: [Word]) -> Bool {
