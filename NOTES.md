@@ -13,9 +13,6 @@
 - **How strict is the beat?** Dictionaries mark nearly every one-syllable word as stressed, so an
   exact comparison would fault almost any verse. Here a stressed one-syllable word may take a weak
   beat, and the end of a word such as "happiness" may take a strong one.
-- **May an entry use any alphabet?** The spec names none, so here it may. The price is that some
-  slips look like sounds: the `D` of `VITAMIN D  V AY1 T…`, a misspelled consonant, or a vowel such
-  as `ə` with no digit. Allowing only ARPAbet would catch the last two.
 - **Must two spaces or a tab follow an entry's word?** Here one space will do, so some two-word
   entries pass as the first word's: `VITAMIN D` above, `sweet 16` as a variant number, and a blank
   `plan b` as "plan" with no syllables. A wider gap would catch them, but newer CMU files have none.
@@ -30,22 +27,17 @@
    never passed.
 6. Lines are passed as rhyming only if they end in the same sounds.
 7. A verse has no rhyme asked of it only if its scheme is all `X` and `-`.
+8. Every sound that's merged or used in a check is one of the CMU dictionary's 39, and has a stress
+   digit just when it's a vowel.
 
 ## Other rules that a user would notice
 - The first bad line in any file stops the command, with its file and number, and nothing is printed.
 - Files are UTF-8. A line that isn't is read as Latin-1, and one with a control character is refused,
   even if it's a comment. So lines have to end in LF or CR LF.
-- Sounds may be in any alphabet. An ARPAbet vowel with no stress digit is refused, and so is an entry
-  with no digit at all, unless it's all ARPAbet consonants, as "hmm" is. That takes no beat, and its
-  stress is shown as `-`.
-- A sound with no digit is a consonant, so it's refused if it has A, E, I, O or U in it, or Y after
-  its first letter. That catches `AHO` for `AH0`, and the `ann` of an entry for `mary ann`.
+- An entry with no vowel, such as "hmm", takes no beat, and its stress is shown as `-`.
 - A first sound that has no digit and isn't in capitals is refused as a second word, as in
-  `vitamin d`, if all the others are ARPAbet in capitals.
-- An entry that's ARPAbet but for some punctuation, as in `K AE1 T.`, is refused. Invisible
-  characters in a sound are ignored, and so is how an accent was typed.
-- The case of a sound's letters is ignored, and `merge` prints A to Z in capitals. So an entry that
-  mixes both cases is refused, as SAMPA's `m E1 s` is, unless it's ARPAbet.
+  `vitamin d`, if all the others are in capitals and one is a vowel.
+- Invisible characters in a sound are ignored, and `merge` prints sounds in capitals.
 - Variant numbers are only labels. Each list's own order decides, and `merge` numbers them afresh.
 - `merge` sorts by word, prints words in lower case, and leaves out comments and blank entries.
 - A blank house entry doesn't hide the dictionary's pronunciations of that word.

@@ -58,12 +58,12 @@ test "a word list that can't be read stops the command" with scenarios {
 
 test "a slip in a house entry stops the command" with scenarios {
   with_tool(() => {
-    (entry, sound) = each(("nana N AE1 N AHO", "AHO"), ("mary ann  M EH1 R IY0 AE1 N", "ANN"))
+    (entry, sound) = each(("nana N AE1 N AHO", "AHO"), ("mary ann M EH1 R IY0 AE1 N", "ann"))
     write_file("house", "cat  K AE1 T\n{entry}\n")
     expect run_command("{each("merge", "check")} -d cmu -H house") == CommandResult {
       exit_code: 2,
-      stderr: "verse: house:2: {sound} isn't a consonant: a vowel ends in 0, 1 or 2,"
-        + " and an entry is for one word\n",
+      stderr: "verse: house:2: {sound} isn't one of the CMU dictionary's 39 sounds,"
+        + " with 0, 1 or 2 if it's a vowel\n",
     }
   })
 }

@@ -3,6 +3,7 @@ fn said(sounds: Str) -> Pronunciation { parse(sounds.words().list()) }
 test "each stress digit marks a syllable" {
   expect said("B ER1 TH D EY2").stresses() == [:primary, :secondary]
   expect said("DH AH0").stresses() == [:unstressed]
+  expect said("Y UW1").stresses() == [:primary]
   expect said("HH M").stresses().is_empty()
 }
 
@@ -10,32 +11,30 @@ test "case doesn't make a different pronunciation" {
   expect said("k ae1 t") == said("K AE1 T")
   expect said("k ae1 t").text() == "K AE1 T"
   expect said("K Ae1 t") == said("K AE1 T")
+  expect said("ae1 T") == said("AE1 T")
+  expect said("hh M") == said("HH M")
 }
 
-test "an alphabet in which case may matter is refused" { expect said("b I1 N") fails :mixed_case }
-
-test "sounds needn't be ARPAbet's" {
-  sounds = each("k æ1 t", "tʃ aɪ1 m", "j oy1", "y oo1", "L AA1 KH", "Y UW1")
-  expect said(sounds).stresses() == [:primary]
-}
-
-test "a mark can be a sound in another alphabet" {
-  expect said(each("k \{1 t", "b ^1 ? n", "k' a1 t")).stresses() == [:primary]
+test "other alphabets are refused" {
+  expect said(
+    each("b I1 N", "k æ1 t", "tʃ aɪ1 m", "j oy1", "y oo1", "L AA1 KH", "k \{1 t")
+  ) fails :unknown(_)
 }
 
 test "a slip that would change the syllable count is refused" {
   expect said("HH AE1 P IY") fails :vowel_without_stress("IY")
-  expect said("K AE3 T") fails :malformed("AE3")
-  expect said("K AE11 T") fails :malformed("AE11")
-  expect said("K AE1T") fails :malformed("AE1T")
-  expect said("K AE0 1 T") fails :malformed("1")
-  expect said("like cat") fails :no_syllables
+  expect said("K AE3 T") fails :unknown("AE3")
+  expect said("K AE11 T") fails :unknown("AE11")
+  expect said("K AE1T") fails :unknown("AE1T")
+  expect said("K AE0 1 T") fails :unknown("1")
+  expect said("like cat") fails :unknown("like")
+  expect said("N AE1 N0 AH0") fails :consonant_with_stress("N0")
 }
 
 test "a vowel whose digit was mistyped is refused" {
-  expect said("N AE1 N AHO") fails :not_a_consonant("AHO")
-  expect said("N AEl N AH0") fails :not_a_consonant("AEL")
-  expect said("n æ1 n əO") fails :not_a_consonant("əO")
+  expect said("N AE1 N AHO") fails :unknown("AHO")
+  expect said("N AEl N AH0") fails :unknown("AEl")
+  expect said("n ae1 n əO") fails :unknown("əO")
 }
 
 test "no slip of one key on a vowel's digit loses its syllable" {
@@ -45,11 +44,12 @@ test "no slip of one key on a vowel's digit loses its syllable" {
 }
 
 test "a second word isn't taken for a sound" {
-  expect said("{each("ann", "ANN")} M EH1 R IY0 AE1 N") fails :not_a_consonant("ANN")
-  expect said("LYNN M EH1 R IY0 L IH1 N") fails :not_a_consonant("LYNN")
-  expect said("ann m ɛ1 r i0 æ1 n") fails :not_a_consonant("ANN")
+  expect said("ann M EH1 R IY0 AE1 N") fails :unknown("ann")
+  expect said("ANN M EH1 R IY0 AE1 N") fails :unknown("ANN")
+  expect said("LYNN M EH1 R IY0 L IH1 N") fails :unknown("LYNN")
+  expect said("ann m ɛ1 r i0 æ1 n") fails :unknown("ann")
   expect said("d V AY1 T AH0 M IH0 N D IY1") fails :second_word("d")
-  expect said("Jr JH AA1 N JH UW1 N Y ER0") fails :second_word("Jr")
+  expect said("Jr JH AA1 N JH UW1 N Y ER0") fails :unknown("Jr")
 }
 
 // The claims on Sound use the program's own lists, so this has the owner's.

@@ -74,10 +74,6 @@ test "an invisible character in the sounds doesn't make a second pronunciation" 
   expect merged("cat K AE1 T", house) == "cat  K AE1 T\n"
 }
 
-test "how an accent was typed doesn't make a second pronunciation" {
-  expect merged("bon b \u{f5}1", house: "bon b o\u{303}1").lines().size == 1
-}
-
 test "punctuation among the sounds doesn't make a second pronunciation" {
   house = each("cat K AE1 T.", "cat /K AE1 T/", "cat K AE1 T ?", "cat K AE1 T ;;;", "at \"AE1 T\"")
   expect merged("cat K AE1 T", house) fails BadLine { number: 1, .. }
@@ -102,27 +98,4 @@ test "no invisible character or ASCII mark, anywhere in the sounds, lists a pron
 
     expect listed == "happy  {sounds}\n"
   }
-}
-
-test "SAMPA's s and S aren't taken for one sound" {
-  expect merged("mess m E1 s\nmesh m E1 S") fails BadLine { number: 1, .. }
-}
-
-table SampaSound | text: Str {
-  fleece         | "i1"
-  kit            | "I1"
-  see            | "s"
-  she            | "S"
-  sum            | "m"
-  sung           | "N"
-}
-
-test "a list in SAMPA is refused, or else loses no pronunciation" (words: List<List<SampaSound>>) {
-  entries = words.map(sounds => "word b @0 {sounds.map(sound => sound.text).join(" ")}")
-  listed = merged(entries.join("\n")) catch _ {
-    expect words.any(sounds => sounds.any(sound => sound is :kit | :she | :sung))
-    return
-  }
-
-  expect listed.lines().size == Set.of(words).size
 }
