@@ -264,3 +264,30 @@ test "a mistyped sound stops the command, and is named" with scenarios {
     expect ran.stderr.starts_with("verse: list:2: {sound} ")
   })
 }
+
+test "an entry for two words stops the command" with scenarios {
+  with_tool(() => {
+    entry = each(
+      "VITAMIN D  V AY1 T AH0 M IH0 N D IY1",
+      "sweet 16  S W IY1 T S IH0 K S T IY1 N",
+      "sweet 16 S W IY1 T S IH0 K S T IY1 N",
+      "sweet 16",
+    )
+    write_file("house", "nana  N AE1 N AH0\n{entry}\n")
+    ran = run_command("{each("merge", "check")} -d cmu -H house")
+    expect ran.exit_code == 2 and ran.stdout == "" and ran.stderr.starts_with("verse: house:2: ")
+  })
+}
+
+test "one space, variant numbers, later gaps and comments aren't second words" with scenarios {
+  with_tool(() => {
+    write_file(
+      "words",
+      "cat K AE1 T  # one space,  then a comment\nREAD(12)  R EH1 D\nread 2\tR IY1 D\nhmm HH M\n",
+    )
+    write_file("house", "read (12)  r Iy1 d\n16  S IH0 K S  T IY1 N\nzorp  # to do\n")
+    expect run_command("merge -d words -H house") == CommandResult {
+      stdout: "16  S IH0 K S T IY1 N\ncat  K AE1 T\nhmm  HH M\nread  R IY1 D\nread(2)  R EH1 D\n",
+    }
+  })
+}
