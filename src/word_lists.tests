@@ -99,3 +99,43 @@ test "no invisible character or ASCII mark, anywhere in the sounds, lists a pron
     expect listed == "happy  {sounds}\n"
   }
 }
+
+table Gap   | text: Str    | is_wide: Bool {
+  space     | " "          | false
+  no_break  | "\u{a0}"     | false
+  invisible | " \u{200b}"  | false
+  tab       | "\t"         | true
+  double    | "  "         | true
+  pasted    | "\u{a0} "    | true
+  split     | " \u{200b} " | true
+}
+
+// Only the gaps can say whether the D is a sound or a second word.
+test "an entry is refused just when its first wide gap is between two of its sounds" {
+  head = each("plan", "plan(12)", "plan 2", "plan (12)", "plan  2")
+  comment = each("", " # a  b", "  # a", "\t#\tb")
+  for before in Gap.all {
+    for after in Gap.all {
+      for last in Gap.all {
+        entry = "{head}{before.text}D{after.text}AE1{last.text}N{comment}"
+        if not head.contains("  ") and not before.is_wide and (after.is_wide or last.is_wide) {
+          expect merged(entry) fails BadLine { number: 1, .. }
+        } else {
+          expect merged(entry) == "plan  D AE1 N\n"
+        }
+      }
+    }
+  }
+}
+
+test "a number after a word is a variant only if it's one digit, or in brackets" {
+  number = each("0", "9", "02", "10", "16", "007", "2027")
+  gap = each(Gap.all).text
+  sounds = each("", " # to do", " S W IY1 T", "  S W IY1 T")
+  expect merged("sweet{gap}({number}){sounds}") == merged("sweet{sounds}")
+  if number.size == 1 {
+    expect merged("sweet{gap}{number}{sounds}") == merged("sweet{sounds}")
+  } else {
+    expect merged("sweet{gap}{number}{sounds}") fails BadLine { number: 1, .. }
+  }
+}
