@@ -13,9 +13,6 @@
 - **How strict is the beat?** Dictionaries mark nearly every one-syllable word as stressed, so an
   exact comparison would fault almost any verse. Here a stressed one-syllable word may take a weak
   beat, and the end of a word such as "happiness" may take a strong one.
-- **Must two spaces or a tab follow an entry's word?** Here one space will do, so some two-word
-  entries pass as the first word's: `VITAMIN D` above, `sweet 16` as a variant number, and a blank
-  `plan b` as "plan" with no syllables. A wider gap would catch them, but newer CMU files have none.
 
 ## Rules that must always hold
 1. A word that's in neither list is never given a syllable count. Its line's rhythm isn't judged,
@@ -38,6 +35,8 @@
 - A first sound that has no digit and isn't in capitals is refused as a second word, as in
   `vitamin d`, if all the others are in capitals and one is a vowel.
 - Invisible characters in a sound are ignored, and `merge` prints sounds in capitals.
+- Any kind of space counts toward a wide gap, such as a no-break one, and an invisible character
+  doesn't split the gap. A second variant number before the gap, as in `take(2) 5`, is refused.
 - Variant numbers are only labels. Each list's own order decides, and `merge` numbers them afresh.
 - `merge` sorts by word, prints words in lower case, and leaves out comments and blank entries.
 - A blank house entry doesn't hide the dictionary's pronunciations of that word.

@@ -62,8 +62,8 @@ test "a slip in a house entry stops the command" with scenarios {
     write_file("house", "cat  K AE1 T\n{entry}\n")
     expect run_command("{each("merge", "check")} -d cmu -H house") == CommandResult {
       exit_code: 2,
-      stderr: "verse: house:2: {sound} isn't one of the CMU dictionary's 39 sounds,"
-        + " with 0, 1 or 2 if it's a vowel\n",
+      stderr: "verse: house:2: {sound} isn't one of the CMU dictionary's 39 sounds:"
+        + " a vowel ends in 0, 1 or 2, and an entry is for one word\n",
     }
   })
 }

@@ -27,8 +27,8 @@ pub type SoundError =
 
 pub fn SoundError.message(self) -> Text {
   match self {
-    :unknown(field) =>
-      "{field} isn't one of the CMU dictionary's 39 sounds, with 0, 1 or 2 if it's a vowel"
+    :unknown(field) => "{field} isn't one of the CMU dictionary's 39 sounds:"
+      + " a vowel ends in 0, 1 or 2, and an entry is for one word"
     :vowel_without_stress(vowel) => "the vowel {vowel} needs a stress digit: 0, 1 or 2"
     :consonant_with_stress(field) => "{field} is a consonant, so it takes no stress digit"
     :second_word(field) => "{field} looks like a second word, since the sounds are in capitals"

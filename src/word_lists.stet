@@ -31,15 +31,37 @@ fn parse_line(line: Line) -> Record? {
     fail BadLine { number: line.number, message: e.message() }
   }
 
+  // The D of "VITAMIN D  V AY1 T…" is a sound too, so only the gap shows that it's a second word.
+  head_size = if without_variant(fields[0]) == fields[0] { start } else { 1 }
+  if fields_before_wide_gap(text) is some(count) and head_size < count < start + sounds.size {
+    message = "expected just one word and its variant number before a tab or two spaces"
+    fail BadLine { number: line.number, message }
+  }
+
   Record { key, pronunciation }
+}
+
+// A wide gap is a tab, or two or more spaces of any kind. Returns none if the line has no such gap.
+fn fields_before_wide_gap(line: Str) -> Int? {
+  var count = 0, was_space = false
+  for char in line.chars {
+    is_space = char.is_space()
+    if is_space and not was_space { count += 1 }
+    if char == '\t' or (is_space and was_space) { return count }
+    was_space = is_space
+  }
+
+  none
 }
 
 fn is_number(text: Str) -> Bool {
   not text.is_empty() and text.bytes.all(byte => byte.is_digit())
 }
 
-// Matches "2" and "(2)".
-fn is_variant(field: Str) -> Bool { is_number(field) or without_variant(field).is_empty() }
+// Matches "2" and "(12)", but not the "16" of "sweet 16".
+fn is_variant(field: Str) -> Bool {
+  (field.size == 1 and is_number(field)) or without_variant(field).is_empty()
+}
 
 // Turns "read(2)" into "read".
 fn without_variant(field: Str) -> Str {

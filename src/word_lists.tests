@@ -139,3 +139,7 @@ test "a number after a word is a variant only if it's one digit, or in brackets"
     expect merged("sweet{gap}{number}{sounds}") fails BadLine { number: 1, .. }
   }
 }
+
+test "a word has just one variant number before a wide gap" {
+  expect merged("take(2) 5  T EY1 K F AY1 V") fails BadLine { number: 1, .. }
+}
