@@ -1,18 +1,10 @@
 # Notes
 
 ## Open questions about the spec
-- **Is it a guess to read a word without its hyphen, apostrophe or slash?** Here it isn't. That suits
-  "snow-white", 'love' in quotes and "and/or". But unless they're listed, "th'" and "w/" are read as
-  the letters, "bless-ed" as "bless" and "Ed", and ".5" as "5". To make all of those unknown would
-  mean listing each compound, and each word that begins or ends a quotation.
-- **Does a house entry replace the dictionary's pronunciations of its word?** Here it doesn't. The
-  spec calls house entries "additions", so they go first and win every tie. A dictionary
-  pronunciation is still chosen if it saves a stumble or a rhyme.
-- **What gives way when one pronunciation suits the rhythm and another the rhyme?** Here the rhyme
-  does, since the spec asks for the best fit to each line. The line is reported as not rhyming.
-- **How strict is the beat?** Dictionaries mark nearly every one-syllable word as stressed, so an
-  exact comparison would fault almost any verse. Here a stressed one-syllable word may take a weak
-  beat, and the end of a word such as "happiness" may take a strong one.
+- **Should `cat k AE1 T` be accepted?** Sounds may be in any mix of cases, but an entry that has
+  been refused is to stay refused. Here the second wins: a first sound that's a consonant and isn't
+  in capitals is refused as a second word, if all the others are in capitals and one is a vowel.
+  Nothing else catches `vitamin d V AY1 T…` when it's typed with single spaces.
 
 ## Rules that must always hold
 1. A word that's in neither list is never given a syllable count. Its line's rhythm isn't judged,
@@ -32,8 +24,6 @@
 - Files are UTF-8. A line that isn't is read as Latin-1, and one with a control character is refused,
   even if it's a comment. So lines have to end in LF or CR LF.
 - An entry with no vowel, such as "hmm", takes no beat, and its stress is shown as `-`.
-- A first sound that has no digit and isn't in capitals is refused as a second word, as in
-  `vitamin d`, if all the others are in capitals and one is a vowel.
 - Invisible characters in a sound are ignored, and `merge` prints sounds in capitals.
 - Any kind of space counts toward a wide gap, such as a no-break one, and an invisible character
   doesn't split the gap. A second variant number before the gap, as in `take(2) 5`, is refused.

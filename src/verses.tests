@@ -45,3 +45,8 @@ test "a short scheme is accepted just when it pairs two lines, or is all X and -
     expect parse(card) fails BadLine { number: 1, .. }
   }
 }
+
+test "a header's second field is always its scheme" {
+  expect parse("@ 01 Nana\na\nb\nc\nd")[0].title == ""
+  expect parse("@ 01 X A X A\na\nb\nc\nd")[0].title == "A X A"
+}

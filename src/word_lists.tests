@@ -143,3 +143,7 @@ test "a number after a word is a variant only if it's one digit, or in brackets"
 test "a word has just one variant number before a wide gap" {
   expect merged("take(2) 5  T EY1 K F AY1 V") fails BadLine { number: 1, .. }
 }
+
+test "with no wide gap, a second word that's a sound is read as one" {
+  expect merged("plan b") == "plan  B\n"
+}
