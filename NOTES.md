@@ -1,10 +1,7 @@
 # Notes
 
 ## Open questions about the spec
-- **Should `cat k AE1 T` be accepted?** Sounds may be in any mix of cases, but an entry that has
-  been refused is to stay refused. Here the second wins: a first sound that's a consonant and isn't
-  in capitals is refused as a second word, if all the others are in capitals and one is a vowel.
-  Nothing else catches `vitamin d V AY1 T…` when it's typed with single spaces.
+None.
 
 ## Rules that must always hold
 1. A word that's in neither list is never given a syllable count. Its line's rhythm isn't judged,
@@ -12,12 +9,16 @@
 2. A word is never said one way for the rhythm and another way for the rhyme.
 3. My house pronunciations come before the dictionary's, and win when they fit as well.
 4. Merging never lists a pronunciation twice, and never loses or invents one.
-5. I'm told of a stumble only if no way of saying the line avoids it, and a line that stumbles is
-   never passed.
+5. I'm told of a stumble only if no form and no way of saying the line gives fewer, and a line that
+   stumbles is never passed.
 6. Lines are passed as rhyming only if they end in the same sounds.
 7. A verse has no rhyme asked of it only if its scheme is all `X` and `-`.
 8. Every sound that's merged or used in a check is one of the CMU dictionary's 39, and has a stress
    digit just when it's a vowel.
+9. The form that's shown is one that the pattern allows, and that same form gives both the line's
+   stumbles and its last beat for the rhyme.
+10. Where a pattern can end either way, lines that have forms are passed as rhyming only if they end
+    on the same kind of beat.
 
 ## Other rules that a user would notice
 - The first bad line in any file stops the command, with its file and number, and nothing is printed.
@@ -27,6 +28,8 @@
 - Invisible characters in a sound are ignored, and `merge` prints sounds in capitals.
 - Any kind of space counts toward a wide gap, such as a no-break one, and an invisible character
   doesn't split the gap. A second variant number before the gap, as in `take(2) 5`, is refused.
+- `cat k AE1 T` is refused: a first sound that's a consonant and isn't in capitals is taken for a
+  second word, if all the others are in capitals and one is a vowel.
 - Variant numbers are only labels. Each list's own order decides, and `merge` numbers them afresh.
 - `merge` sorts by word, prints words in lower case, and leaves out comments and blank entries.
 - A blank house entry doesn't hide the dictionary's pronunciations of that word.
@@ -42,11 +45,23 @@
 - Numbers, emoji and symbols such as `&` are words, and are unknown until they're listed.
 - Blank lines don't end a verse. Its number of lines has to be a multiple of its scheme's length,
   and of its number of patterns.
+- Toward a pattern's 1,000 forms, `(0)` counts as two alternatives, and so does `(0|0)`.
+- A line with no words, such as "...", is read as its pattern's shortest form.
 - Each use of a word is chosen separately, so "present the present" can have both stresses.
 - If the house doesn't settle a tie, it goes to fewer extra or missing syllables, then to fewer
-  syllables read against their stress, and then to the pronunciations that are listed earlier.
+  syllables read against their stress, then to the pronunciations that are listed earlier, and then
+  to the form with the earlier alternative, at the leftmost brackets where they differ.
 - In a line with an unknown word, the other words take their first pronunciations. A known last word
   is still chosen for the rhyme, and checked.
 - Only a line's last word rhymes, and a word rhymes with itself.
 - A rhyme's lines are held to the ending that most of them can share, and the rest are faulted. If
   no two can share one, the first line with a known last word sets it.
+- Where rhyming lines must end alike, they're held to a pair of an ending and a last beat in the
+  same way. If the two beats still tie, the earliest line that has a form and can keep at least one
+  of the two pairs decides, by the one that it reads better in.
+- A line's last beat is its form's, even if a stumble leaves that beat without a syllable. A pattern
+  without brackets has one form. A line with an unknown word has none, and suits either last beat.
+- A line that can't keep its rhyme is read as if it had none, and is faulted as it's then said. So
+  it's told that it lacks the sounds, even if another pronunciation has them on the wrong beat.
+- A note on missing sounds names the first line that keeps the rhyme. One on the wrong last beat
+  names the first that keeps it and has a form. A line gets one or the other, as one missed rhyme.
