@@ -78,4 +78,7 @@ fn forms_of(parts: [Part]) -> List<Form> {
   forms
 }
 
+// Each pair of brackets has at least two alternatives, and forms that are the same aren't merged.
+pub fn Pattern.has_brackets(self) -> Bool { @forms.size > 1 }
+
 pub fn digits(form: Form) -> Text { form.map(beat => beat.digit).join("") }

@@ -1,5 +1,6 @@
-// Chooses the pronunciations that best fit a line's beat pattern.
+// Chooses the form of a line's beat pattern, and the pronunciations, that fit each other best.
 import ./lexicon { Entry }
+import ./patterns { Form, Pattern }
 import ./pronunciations { Pronunciation }
 import ./rhythm { Beat, Cell, Cost, Said, Syllable }
 import ./words { Word }
@@ -7,8 +8,8 @@ import ./words { Word }
 part proofs/readings
 
 // One way to say a line. Each choice is a position among a word's alternates, and means nothing for
-// an unknown word.
-pub data Reading { choices: List<Int>, cost: Cost }
+// an unknown word. A line that has one has no form.
+pub data Reading { form: Form?, choices: List<Int>, cost: Cost }
 
 pub spec fn is_known(line: [Word]) -> Bool {
   every word in line { word.entry.listed().size > 0 }
@@ -33,35 +34,18 @@ pub spec fn from_dictionary(way: [Pronunciation], line: [Word]) -> Int {
   from_dictionary(way[..last], line) + if line[last].entry.house.has(way[last]) { 0 } else { 1 }
 }
 
-// Returns the best reading for each pronunciation of the last word that gives the fewest stumbles.
-// The rhyme may choose any of them without harming the rhythm. There's always at least one.
-pub fn best(line: [Word], beats: [Beat]) -> List<Reading> {
+// Of the best readings for each form and each pronunciation of the last word, in that order,
+// returns those with the fewest stumbles. The rhyme may choose any of them without harming the
+// rhythm.
+pub fn best(line: [Word], pattern: Pattern) -> List<Reading> {
   claim result.size > 0
-  claim if line.size > 0 and is_known(line) { are_best(result, line, beats) }
+  claim if is_known(line) { are_best(result, line, pattern) }
 
-  if line.is_empty() or line.any(word => word.entry.is_unknown()) { return unfitted(line) }
+  if line.any(word => word.entry.is_unknown()) { return unfitted(line) }
 
-  all = fitted(line, beats)
+  all = pattern.forms.flat_map(form => read_on(line, form))
   fewest = all.map(reading => reading.cost.stumbles).min() else panic("a known word can be said")
-  found = all.filter(reading => reading.cost.stumbles == fewest)
-  prove found.size > 0
-  prove every other: Way {
-    if is_way(other.words, line) { is_matched(other.words, found, line, beats) }
-  } by {
-    choice = line[line.size - 1].entry.listed()
-        .find_where(each => each == other.words[line.size - 1])
-      else 0
-    prove line[line.size - 1].entry.listed().has(other.words[line.size - 1])
-    prove is_best_ending_in(all[choice], choice, line, beats)
-    prove all[choice].cost.is_at_most(
-      stumbles_in(other.words, beats),
-      from_dictionary(other.words, line),
-    )
-    prove fewest <= all[choice].cost.stumbles
-    prove if fewest == stumbles_in(other.words, beats) { found.has(all[choice]) }
-  }
-
-  found
+  all.filter(reading => reading.cost.stumbles == fewest)
 }
 
 fn cost_of_choice(entry: Entry, choice: Int) -> Cost {
@@ -73,12 +57,21 @@ fn cost_of_choice(entry: Entry, choice: Int) -> Cost {
 fn unfitted(line: [Word]) -> List<Reading> {
   if line.last() is some(last) and not last.entry.is_unknown() {
     return List.filled_by(last.entry.size(), choice => Reading {
+      form: none,
       choices: List.filled(line.size - 1, 0) + [choice],
       cost: cost_of_choice(last.entry, choice),
     })
   }
 
-  [Reading { choices: List.filled(line.size, 0), cost: Cost {} }]
+  [Reading { form: none, choices: List.filled(line.size, 0), cost: Cost {} }]
+}
+
+// A line with no words misses every beat.
+fn read_on(line: [Word], form: Form) -> List<Reading> {
+  proved require is_known(line)
+
+  if not line.is_empty() { return fitted(line, form) }
+  [Reading { form, choices: [], cost: rhythm.first_row(form)[form.size].cost }]
 }
 
 // Returns the best reading for each pronunciation of the last word.
@@ -100,7 +93,7 @@ fn fitted(line: [Word], beats: [Beat]) -> List<Reading> {
   }
 
   options = rows_after(line[last].entry, rows[last], beats)
-  found = options.map(row => trace_back(row[beats.size], rows))
+  found = options.map(row => trace_back(row[beats.size], rows, beats))
   prove every choice, reading in found { is_best_ending_in(reading, choice, line, beats) } by {
     traced_is_best(reading, options[choice], choice, rows, line, beats)
   }
@@ -167,8 +160,9 @@ fn cheapest(rows: [List<Cell>]) -> List<Cell> {
   })
 }
 
-fn trace_back(end: Cell, rows: [List<Cell>]) -> Reading {
+fn trace_back(end: Cell, rows: [List<Cell>], beats: [Beat]) -> Reading {
   claim result.choices == traced(end, rows) and result.cost == end.cost
+  claim result.form is some(form) and form == beats
 
   var choices = List<Int>(), cell = end
   for at, row in reverse rows {
@@ -178,5 +172,5 @@ fn trace_back(end: Cell, rows: [List<Cell>]) -> Reading {
     cell = row[cell.first_beat]
   }
 
-  Reading { choices: choices.reversed(), cost: end.cost }
+  Reading { form: beats, choices: choices.reversed(), cost: end.cost }
 }

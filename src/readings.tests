@@ -2,8 +2,7 @@ import ./samples
 
 // Returns the choices of each reading, cheapest first.
 fn choices(line: Str, pattern: Str, house: Str = "") -> List<List<Int>> {
-  beats = pattern.bytes.map(digit => if digit == '1' { Beat.strong } else { Beat.weak })
-  best(words.look_up(line, samples.merged(house)), beats)
+  best(words.look_up(line, samples.merged(house)), patterns.parse(pattern))
     .sorted_by(reading => reading.cost)
     .map(reading => reading.choices)
 }

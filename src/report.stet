@@ -1,5 +1,6 @@
 // Writes what the check command prints.
 import unicode
+import ./patterns
 import ./reviews { LineReview, SaidWord, Target }
 import ./rhythm { Beat, Stumble }
 import ./spelling
@@ -129,6 +130,10 @@ fn format_line(review: LineReview) -> Text {
 
 fn notes(review: LineReview, places: [Place]) -> List<Text> {
   var found = List<Text>()
+  if review.line.pattern.has_brackets() and review.form is some(form) {
+    found.push("read as {patterns.digits(form)}")
+  }
+
   for word in review.words {
     if word.is_alternate and word.pronunciation is some(said) {
       found.push("say \"{word.text}\" as {said.text()}")
@@ -192,7 +197,7 @@ fn carets(found: [Stumble], places: [Place], word_count: Size) -> List<Text> {
 }
 
 fn describe(stumble: Stumble, review: LineReview, places: [Place]) -> Text {
-  beats = review.line.beats
+  beats = review.form else panic("only a line with a form can stumble")
   match stumble {
     :clash(at, beat) => {
       stress = if beats[beat] == :weak { "stressed" } else { "unstressed" }

@@ -1,10 +1,11 @@
 // Judges a verse. The search only hands over its choices, and all that's reported is worked out
-// from the one pronunciation that each word is then given.
+// from the one form that each line is then given, and the one pronunciation of each word.
 import ./lexicon { Lexicon }
+import ./patterns { Form }
 import ./pronunciations { Pronunciation }
-import ./readings { Way }
+import ./readings { Reading, Way }
 import ./rhymes { Candidate, Ending }
-import ./rhythm { Beat, Stumble, Syllable }
+import ./rhythm { Stumble, Syllable }
 import ./verses { RhymeGroup, Verse, VerseLine }
 import ./words { Word }
 
@@ -18,29 +19,33 @@ pub data Target { ending: Ending, line_number: Int, word: Text }
 
 pub type Rhyme = not_needed | unchecked | kept(Target) | missed(Target)
 
-// `stumbles` is none if the rhythm can't be judged.
+// `form` and `stumbles` are none if the rhythm can't be judged.
 pub type LineReview {
   pub readonly line: VerseLine,
   pub readonly words: List<SaidWord>,
+  pub readonly form: Form?,
   pub readonly stumbles: List<Stumble>?,
   pub readonly rhyme: Rhyme,
 }
-  // The same pronunciations give both verdicts.
-  claim @stumbles == stumbles_of(@words, @line.beats)
+  claim if @form is some(form) { @line.pattern.forms.has(form) }
+
+  // The same form and pronunciations give both verdicts.
+  claim @stumbles == stumbles_of(@words, @form)
   claim if @rhyme is :kept(target) { ends_in(@words, target.ending) == true }
   claim if @rhyme is :missed(target) { ends_in(@words, target.ending) == false }
 
-  // An unknown word is never counted, so its line has no verdict on its rhythm.
+  // An unknown word is never counted, so its line has no form, and no verdict on its rhythm.
+  claim (@form is none) == (@stumbles is none)
   claim (@stumbles is none) == @words.any(word => word.pronunciation is none)
 
   // Otherwise it has the fewest stumbles that these pronunciations allow.
   claim if @stumbles is some(found) {
-    found.size == readings.stumbles_in(way_in(@words), @line.beats)
+    @form is some(form) and found.size == readings.stumbles_in(way_in(@words), form)
   }
 
-// A line whose pronunciations are still to be chosen.
+// A line whose form and pronunciations are still to be chosen.
 type Draft { line: VerseLine, words: List<Word>, candidates: List<Candidate> }
-  claim rhymes.are_candidates(@candidates, @words, @line.beats)
+  claim rhymes.are_candidates(@candidates, @words, @line.pattern)
 
 // What a line is asked to rhyme with. It's unknown if fewer than two of its group's lines end in a
 // known word.
@@ -58,23 +63,25 @@ pub spec fn says(said: [SaidWord], found: [Word]) -> Bool {
   }
 }
 
-// The other way has more stumbles. Or it has as many, and doesn't save a missed rhyme, and either
-// loses a kept rhyme or says no more words the house's way.
-spec fn LineReview.is_as_good_as(self, other: [Pronunciation], found: [Word]) -> Bool {
+// The other way has more stumbles on this form. Or it has as many, and doesn't save a missed rhyme,
+// and either loses a kept rhyme or says no more words the house's way.
+spec fn LineReview.is_as_good_as(self, other: [Pronunciation], form: Form, found: [Word]) -> Bool {
   reported = @stumbles else return false
-  last = other.last() else return reported.size == readings.stumbles_in(other, @line.beats)
-  if reported.size != readings.stumbles_in(other, @line.beats) {
-    return reported.size < readings.stumbles_in(other, @line.beats)
+  if reported.size != readings.stumbles_in(other, form) {
+    return reported.size < readings.stumbles_in(other, form)
   }
 
+  last = other.last() else return true
   if @rhyme is :missed(target) and rhymes.is_ending(target.ending, last) { return false }
   if @rhyme is :kept(target) and not rhymes.is_ending(target.ending, last) { return true }
   readings.from_dictionary(way_in(@words), found) <= readings.from_dictionary(other, found)
 }
 
 spec fn LineReview.is_best(self, found: [Word]) -> Bool {
-  every other: Way {
-    if readings.is_way(other.words, found) { @is_as_good_as(other.words, found) }
+  every form in @line.pattern.forms {
+    every other: Way {
+      if readings.is_way(other.words, found) { @is_as_good_as(other.words, form, found) }
+    }
   }
 }
 
@@ -101,7 +108,7 @@ spec fn share_an_ending(a: LineReview, b: LineReview) -> Bool {
 }
 
 pub fn review(verse: Verse, merged: Lexicon) -> List<LineReview> {
-  // Each line is reviewed, and no other way to say its words is better.
+  // Each line is reviewed, and no other form or way to say its words is better.
   claim result.size == verse.lines.size
   claim every at, line in verse.lines {
     found = words.look_up(line.text, merged)
@@ -165,7 +172,7 @@ fn goals_of(drafts: [Draft]) -> Map<RhymeGroup?, Goal> {
 
 fn Draft.new(line: VerseLine, merged: Lexicon) -> Draft {
   found = words.look_up(line.text, merged)
-  Draft { line, words: found, candidates: rhymes.candidates(found, line.beats) }
+  Draft { line, words: found, candidates: rhymes.candidates(found, line.pattern) }
 }
 
 fn goal_of(group: [Draft]) -> Goal {
@@ -196,11 +203,13 @@ fn Draft.review(self, goal: Goal) -> LineReview {
 
   at = @candidates.find_where(each => goal is :rhyme(target) and each.endings.has(target.ending))
     else 0
-  reviewed = review_line(@line, @words, @candidates[at].reading.choices, goal)
-  prove every other: Way {
-    if readings.is_way(other.words, @words) { reviewed.is_as_good_as(other.words, @words) }
+  reviewed = review_line(@line, @words, @candidates[at].reading, goal)
+  prove every form in @line.pattern.forms {
+    every other: Way {
+      if readings.is_way(other.words, @words) { reviewed.is_as_good_as(other.words, form, @words) }
+    }
   } by {
-    choice_is_as_good(self, goal, at, reviewed, other.words)
+    choice_is_as_good(self, goal, at, reviewed, other.words, form)
   }
 
   reviewed
@@ -216,10 +225,10 @@ fn say(word: Word, choice: Int) -> SaidWord {
 
 pub fn SaidWord.syllables(self) -> List<Syllable>? { rhythm.syllables(try @pronunciation) }
 
-fn review_line(line: VerseLine, found: [Word], choices: [Int], goal: Goal) -> LineReview {
+fn review_line(line: VerseLine, found: [Word], reading: Reading, goal: Goal) -> LineReview {
   claim result.line == line and says(result.words, found)
   claim every at, word in found {
-    result.words[at].pronunciation == word.entry.listed().get(choices[at])
+    result.words[at].pronunciation == word.entry.listed().get(reading.choices[at])
   }
 
   claim is_verdict(result.rhyme, result.words, goal)
@@ -227,17 +236,19 @@ fn review_line(line: VerseLine, found: [Word], choices: [Int], goal: Goal) -> Li
   // The rhythm is judged just when every word is known.
   claim (result.stumbles is none) == found.any(word => word.entry.is_unknown())
 
-  said = List.filled_by(found.size, at => say(found[at], choices[at]))
-  stumbles = stumbles_of(said, line.beats)
+  said = List.filled_by(found.size, at => say(found[at], reading.choices[at]))
+  stumbles = stumbles_of(said, reading.form)
 
   // LineReview's claims only know this of a call that has returned.
   prove (stumbles is none) == said.any(word => word.pronunciation is none)
-  LineReview { line, words: said, stumbles, rhyme: rhyme_of(said, goal) }
+  LineReview { line, words: said, form: reading.form, stumbles, rhyme: rhyme_of(said, goal) }
 }
 
-fn stumbles_of(said: [SaidWord], beats: [Beat]) -> List<Stumble>? {
-  claim (result is none) == said.any(word => word.pronunciation is none)
-  claim if result is some(found) { found.size == readings.stumbles_in(way_in(said), beats) }
+fn stumbles_of(said: [SaidWord], form: Form?) -> List<Stumble>? {
+  claim (result is none) == (form is none or said.any(word => word.pronunciation is none))
+  claim if result is some(found) {
+    form is some(beats) and found.size == readings.stumbles_in(way_in(said), beats)
+  }
 
   var syllables = List<Syllable>()
   for at, word in said {
@@ -246,7 +257,7 @@ fn stumbles_of(said: [SaidWord], beats: [Beat]) -> List<Stumble>? {
     syllables += try word.syllables()
   }
 
-  rhythm.stumbles(syllables, beats)
+  rhythm.stumbles(syllables, try form)
 }
 
 fn rhyme_of(said: [SaidWord], goal: Goal) -> Rhyme {

@@ -78,3 +78,30 @@ test "a house entry that's spelled with punctuation is used" {
   line = reviewed("@ 11 X\n(w/ cat)", house: "w  D AH1 B AH0 L Y UW0\nw/  W IH1 DH")[0]
   expect line.words.map(word => word.text) == ["w/", "cat"] and line.stumbles == []
 }
+
+fn forms(lines: [LineReview]) -> Text {
+  lines.map(line => line.form.map(form => patterns.digits(form)) else "none").join(" ")
+}
+
+test "each line takes the form with the fewest stumbles" {
+  lines = reviewed("@ (0)1(0) X\ncat\nthe cat\nhappy\nthe happy cat")
+  expect forms(lines) == "1 01 10 010"
+  expect lines.map(line => line.stumbles?.size) == [0, 0, 0, 1]
+}
+
+test "the house and the later tie-breaks come before the order of the forms" {
+  expect forms(reviewed("@ (100|10) X\nevery", house: "every  EH1 V R IY0")) == "10"
+  expect forms(reviewed("@ (100|11) X\nhappy")) == "11"
+  expect forms(reviewed("@ (0|1) X\ncat")) == "1"
+  expect forms(reviewed("@ (01|10) X\npresent")) == "10"
+}
+
+test "forms that tie are settled at the leftmost brackets where they differ" {
+  expect forms(reviewed("@ (0)1(0) X\nred cat")) == "10"
+  expect forms(reviewed("@ (0|)1(0|) X\nred cat")) == "01"
+}
+
+test "a line with an unknown word has no form, and one with no words has the shortest" {
+  lines = reviewed("@ (010|1|0) X\nzorp cat\n...")
+  expect forms(lines) == "none 1" and lines[1].stumbles == [:missing(0, 0)]
+}

@@ -1,7 +1,8 @@
 // Chooses the sounds that a group of lines will rhyme on.
+import ./patterns { Pattern }
 import ./pronunciations { Pronunciation, Sound, Stress }
 import ./readings { Reading }
-import ./rhythm { Beat, Cost }
+import ./rhythm { Cost }
 import ./words { Word }
 
 // The names of a word's sounds, from a stressed vowel to the end.
@@ -89,7 +90,7 @@ pub spec fn ends_in_known_word(line: [Word]) -> Bool {
   line.last() is some(last) and last.entry.listed().size > 0
 }
 
-pub spec fn are_candidates(found: [Candidate], line: [Word], beats: [Beat]) -> Bool {
+pub spec fn are_candidates(found: [Candidate], line: [Word], pattern: Pattern) -> Bool {
   found.size > 0
     and (every candidate in found { has_its_endings(candidate, line) })
     and (every later in 0..found.size {
@@ -100,22 +101,22 @@ pub spec fn are_candidates(found: [Candidate], line: [Word], beats: [Beat]) -> B
         )
       }
     })
-    and if line.size > 0 and readings.is_known(line) {
-      readings.are_best(found.map(each => each.reading), line, beats)
+    and if readings.is_known(line) {
+      readings.are_best(found.map(each => each.reading), line, pattern)
     }
 }
 
-// Returns the readings that suit the rhythm best, cheapest first.
-pub fn candidates(line: [Word], beats: [Beat]) -> List<Candidate> {
-  claim are_candidates(result, line, beats)
+// Returns the readings that suit the rhythm best, cheapest first, and then by their forms.
+pub fn candidates(line: [Word], pattern: Pattern) -> List<Candidate> {
+  claim are_candidates(result, line, pattern)
 
-  best = readings.best(line, beats)
+  best = readings.best(line, pattern)
   spec unsorted = best
   sorted = best.sorted_by(reading => reading.cost)
 
   // Sorting keeps the same readings, so they're still the best.
-  prove if line.size > 0 and readings.is_known(line) { readings.are_best(sorted, line, beats) } by {
-    readings.order_is_ignored(unsorted, sorted, line, beats)
+  prove if readings.is_known(line) { readings.are_best(sorted, line, pattern) } by {
+    readings.order_is_ignored(unsorted, sorted, line, pattern)
   }
 
   found = sorted.map(reading => with_endings(reading, line))

@@ -24,7 +24,8 @@ test "a word with no main stress still has an ending" {
 // Each line is one word, on one strong beat.
 fn ending_for(last_words: Str, house: Str = "") -> Text? {
   merged = samples.merged(house)
-  lines = last_words.words().map(word => candidates(words.look_up(word, merged), [Beat.strong]))
+  pattern = patterns.parse("1")
+  lines = last_words.words().map(word => candidates(words.look_up(word, merged), pattern))
   best_ending(lines).map(ending => ending.join(" "))
 }
 

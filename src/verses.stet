@@ -2,15 +2,15 @@
 // and the lines up to the next header.
 import unicode
 import ./input { BadLine, Line }
-import ./rhythm { Beat }
+import ./patterns { Pattern }
 
 // Lines with equal groups should rhyme. A scheme starts afresh in each stanza.
 pub data RhymeGroup { stanza: Int, letter: Char }
 
-pub data VerseLine { number: Int, text: Text, beats: List<Beat>, group: RhymeGroup? }
+pub data VerseLine { number: Int, text: Text, pattern: Frozen<Pattern>, group: RhymeGroup? }
 pub data Verse { header_number: Int, title: Text, lines: List<VerseLine> }
 
-type Header { number: Int, patterns: List<List<Beat>>, scheme: List<Char?>, title: Text }
+type Header { number: Int, patterns: List<Frozen<Pattern>>, scheme: List<Char?>, title: Text }
 
 const expected_header = "expected a header such as \"@ 01010101/010101 ABCB Title\""
 
@@ -70,12 +70,8 @@ fn parse_header(line: Line) -> Header {
   }
 }
 
-fn parse_pattern(pattern: Str, number: Int) -> List<Beat> {
-  if pattern.is_empty() or pattern.chars.any(digit => digit is not '0' | '1') {
-    fail BadLine { number, message: "a beat pattern is made of 0 for weak and 1 for strong" }
-  }
-
-  pattern.char_list().map(digit => if digit == '1' { Beat.strong } else { Beat.weak })
+fn parse_pattern(written: Str, number: Int) -> Frozen<Pattern> {
+  Frozen.of(patterns.parse(written)) catch error { fail BadLine { number, message: error.message } }
 }
 
 fn parse_scheme(written: Str, number: Int) -> List<Char?> {
@@ -128,7 +124,7 @@ fn Header.apply_to(self, body: [Line]) -> Verse {
   lines = List.filled_by(body.size, at => VerseLine {
     number: body[at].number,
     text: body[at].text,
-    beats: @patterns[at % @patterns.size],
+    pattern: @patterns[at % @patterns.size],
     group: @scheme[at % @scheme.size].map(letter => RhymeGroup {
       stanza: at / @scheme.size,
       letter,

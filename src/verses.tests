@@ -6,7 +6,7 @@ test "each header begins a verse, and blank lines don't end one" {
 }
 
 test "beat patterns take turns" {
-  beats = parse("@ 01/1 X\na\nb\nc\nd")[0].lines.map(line => line.beats)
+  beats = parse("@ 01/1 X\na\nb\nc\nd")[0].lines.flat_map(line => line.pattern.forms)
   expect beats == [[:weak, :strong], [:strong], [:weak, :strong], [:strong]]
 }
 
@@ -22,6 +22,16 @@ test "X and - mark lines that needn't rhyme" {
 test "a bad header is refused by its line number" {
   header = each("@", "@ 01", "@ 02 AA", "@ 01/ AA", "@ AA 01", "@ 01 AA1", "@ 01 ÉÉ", "01 AA")
   expect parse("\n{header}\na\nb\nc\nd\ne\nf") fails BadLine { number: 2, .. }
+}
+
+test "bad brackets are refused by the header's line number" {
+  pattern = each("(01/10)", "1(0|/1)", "1/1(0", "1/(0)(1)", "1|0", "1()")
+  expect parse("\n@ {pattern} X\na\nb") fails BadLine { number: 2, .. }
+}
+
+test "the limit on forms is for each pattern, and not for the header" {
+  pattern = "1" + "(0)".repeat(9)
+  expect parse("@ {pattern}/{pattern} X\na\nb")[0].lines.all(line => line.pattern.forms.size == 512)
 }
 
 test "a verse that has lost a line is refused" {

@@ -274,13 +274,18 @@ pub spec fn is_matched(
       })
 }
 
-pub spec fn are_best(found: [Reading], line: [Word], beats: [Beat]) -> Bool {
-  (every reading in found { is_costed(reading, line, beats) }) and every other: Way {
-    if is_way(other.words, line) { is_matched(other.words, found, line, beats) }
-  }
+pub spec fn are_best(found: [Reading], line: [Word], pattern: Pattern) -> Bool {
+  (every reading in found {
+    reading.form is some(form) and pattern.forms.has(form) and is_costed(reading, line, form)
+  })
+    and every form in pattern.forms {
+      every other: Way {
+        if is_way(other.words, line) { is_matched(other.words, found, line, form) }
+      }
+    }
 }
 
-pub proof fn order_is_ignored(found: [Reading], sorted: [Reading], line: [Word], beats: [Beat]) {
-  require are_best(found, line, beats) and is_permutation(sorted, found)
-  claim are_best(sorted, line, beats)
+pub proof fn order_is_ignored(found: [Reading], sorted: [Reading], line: [Word], pattern: Pattern) {
+  require are_best(found, line, pattern) and is_permutation(sorted, found)
+  claim are_best(sorted, line, pattern)
 }

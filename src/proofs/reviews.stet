@@ -31,6 +31,7 @@ proof fn choice_is_as_good(
   chosen: Int,
   reviewed: LineReview,
   other: [Pronunciation],
+  beats: Form,
 ) {
   require chosen
     == (draft.candidates.find_where(
@@ -43,14 +44,15 @@ proof fn choice_is_as_good(
   }
 
   require is_verdict(reviewed.rhyme, reviewed.words, goal) and readings.is_way(other, draft.words)
-  claim reviewed.is_as_good_as(other, draft.words)
+  require reviewed.form == draft.candidates[chosen].reading.form
+  require draft.line.pattern.forms.has(beats)
+  claim reviewed.is_as_good_as(other, beats, draft.words)
 
   line = draft.words
-  beats = draft.line.beats
   if line.size > 0 {
     found = draft.candidates.map(each => each.reading)
     reading = draft.candidates[chosen].reading
-    prove readings.are_best(found, line, beats)
+    prove readings.are_best(found, line, draft.line.pattern)
     prove found[chosen] == reading
     every_word_is_said(reviewed.words, readings.way_of(reading.choices, line))
     prove rhymes.has_its_endings(draft.candidates[chosen], line)
