@@ -192,10 +192,10 @@ fn check_rhyme(group: [Outcome]) {
     :not_needed | :unchecked => panic("the rhyme wasn't checked")
   }
 
-  ending = target.ending.join(" ")
+  ending = target.end.ending.join(" ")
   possible = group.flat_map(line => line.ways.flat_map(way => endings_of(way)))
   expect score(group, ending) == Set.of(possible).map(each => score(group, each)).min()
-  expect target.line_number == score(group, ending).2
+  expect target.first.line_number == score(group, ending).2
   for line in group {
     own = endings_of(line.chosen)
     expect own.has(ending) == line.can_rhyme(ending)

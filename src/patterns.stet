@@ -81,4 +81,8 @@ fn forms_of(parts: [Part]) -> List<Form> {
 // Each pair of brackets has at least two alternatives, and forms that are the same aren't merged.
 pub fn Pattern.has_brackets(self) -> Bool { @forms.size > 1 }
 
+pub fn Pattern.can_end_either_way(self) -> Bool {
+  @forms.any(form => form.last() == :weak) and @forms.any(form => form.last() == :strong)
+}
+
 pub fn digits(form: Form) -> Text { form.map(beat => beat.digit).join("") }

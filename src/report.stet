@@ -2,6 +2,7 @@
 import unicode
 import ./patterns
 import ./reviews { LineReview, SaidWord, Target }
+import ./rhymes
 import ./rhythm { Beat, Stumble }
 import ./spelling
 import ./verses { Verse }
@@ -149,17 +150,25 @@ fn notes(review: LineReview, places: [Place]) -> List<Text> {
   match review.rhyme {
     :not_needed | :kept(_) => {}
     :unchecked => found.push("rhyme not checked: it takes two lines that end in known words")
-    :missed(target) => found.push("missed rhyme: {describe_miss(review.words, target)}")
+    :missed(target) => found.push("missed rhyme: {describe_miss(review, target)}")
   }
 
   found
 }
 
-fn describe_miss(said: [SaidWord], target: Target) -> Text {
-  last = said[said.size - 1]
+fn describe_miss(review: LineReview, target: Target) -> Text {
+  last = review.words[review.words.size - 1]
   sounds = last.pronunciation else panic("only a known word can miss a rhyme")
-  "\"{last.text}\" ({sounds.text()}) lacks the rhyme {target.ending.join(" ")}"
-    + " of \"{target.word}\" on line {target.line_number}"
+  if not rhymes.endings(sounds).has(target.end.ending) {
+    return "\"{last.text}\" ({sounds.text()}) lacks the rhyme {target.end.ending.join(" ")}"
+      + " of \"{target.first.text}\" on line {target.first.line_number}"
+  }
+
+  (some(own), some(wanted)) = (review.form?.last(), target.end.last_beat)
+    else panic("a line that has the sounds can only miss the beat")
+  other = target.first_with_form else panic("only a line with a form can outvote this one's beat")
+  "\"{last.text}\" ends on a {own.name} beat,"
+    + " but \"{other.text}\" on line {other.line_number} ends on a {wanted.name} one"
 }
 
 fn stress_digits(word: SaidWord) -> Text {

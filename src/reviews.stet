@@ -4,7 +4,7 @@ import ./lexicon { Lexicon }
 import ./patterns { Form }
 import ./pronunciations { Pronunciation }
 import ./readings { Reading, Way }
-import ./rhymes { Candidate, Ending }
+import ./rhymes { Candidate, Ending, LineEnd }
 import ./rhythm { Stumble, Syllable }
 import ./verses { RhymeGroup, Verse, VerseLine }
 import ./words { Word }
@@ -14,8 +14,10 @@ part proofs/reviews
 // An unknown word has no pronunciation. An alternate is any but the word's first.
 pub data SaidWord { text: Text, pronunciation: Pronunciation?, is_alternate: Bool }
 
-// The ending that a group rhymes on, with the first line and word that have it.
-pub data Target { ending: Ending, line_number: Int, word: Text }
+pub data LastWord { text: Text, line_number: Int }
+
+// What a group rhymes on, with the first line that keeps it, and the first such that has a form.
+pub data Target { end: LineEnd, first: LastWord, first_with_form: LastWord? }
 
 pub type Rhyme = not_needed | unchecked | kept(Target) | missed(Target)
 
@@ -31,8 +33,8 @@ pub type LineReview {
 
   // The same form and pronunciations give both verdicts.
   claim @stumbles == stumbles_of(@words, @form)
-  claim if @rhyme is :kept(target) { ends_in(@words, target.ending) == true }
-  claim if @rhyme is :missed(target) { ends_in(@words, target.ending) == false }
+  claim if @rhyme is :kept(target) { keeps_end(@words, @form, target.end) == true }
+  claim if @rhyme is :missed(target) { keeps_end(@words, @form, target.end) == false }
 
   // An unknown word is never counted, so its line has no form, and no verdict on its rhythm.
   claim (@form is none) == (@stumbles is none)
@@ -72,8 +74,8 @@ spec fn LineReview.is_as_good_as(self, other: [Pronunciation], form: Form, found
   }
 
   last = other.last() else return true
-  if @rhyme is :missed(target) and rhymes.is_ending(target.ending, last) { return false }
-  if @rhyme is :kept(target) and not rhymes.is_ending(target.ending, last) { return true }
+  if @rhyme is :missed(target) and target.end.is_kept_by(last, form) { return false }
+  if @rhyme is :kept(target) and not target.end.is_kept_by(last, form) { return true }
   readings.from_dictionary(way_in(@words), found) <= readings.from_dictionary(other, found)
 }
 
@@ -141,7 +143,7 @@ pub fn review(verse: Verse, merged: Lexicon) -> List<LineReview> {
   }
 
   drafts = verse.lines.map(line => Draft.new(line, merged))
-  goals = goals_of(drafts)
+  goals = goals_of(drafts, verse.must_end_alike())
   reviewed = drafts.map(draft => draft.review(goals[draft.line.group]))
   prove every a in 0..reviewed.size {
     every b in 0..a {
@@ -159,12 +161,12 @@ pub fn review(verse: Verse, merged: Lexicon) -> List<LineReview> {
   reviewed
 }
 
-fn goals_of(drafts: [Draft]) -> Map<RhymeGroup?, Goal> {
+fn goals_of(drafts: [Draft], must_end_alike: Bool) -> Map<RhymeGroup?, Goal> {
   claim every group, goal in result { is_goal_for(goal, group, drafts) }
 
   var goals = Map<RhymeGroup?, Goal>()
   for group, members in drafts.group_by(draft => draft.line.group) {
-    goals[group] = if group is none { :nothing } else { goal_of(members) }
+    goals[group] = if group is none { :nothing } else { goal_of(members, must_end_alike) }
   }
 
   goals
@@ -175,7 +177,7 @@ fn Draft.new(line: VerseLine, merged: Lexicon) -> Draft {
   Draft { line, words: found, candidates: rhymes.candidates(found, line.pattern) }
 }
 
-fn goal_of(group: [Draft]) -> Goal {
+fn goal_of(group: [Draft], must_end_alike: Bool) -> Goal {
   claim (result is :rhyme(_)) == (known_endings(group) >= 2)
 
   prove every draft in group {
@@ -185,24 +187,32 @@ fn goal_of(group: [Draft]) -> Goal {
   if group.size < 2 { return :nothing }
   if group.count(draft => not draft.candidates[0].endings.is_empty()) < 2 { return :unknown }
 
-  ending = rhymes.best_ending(group.map(draft => draft.candidates))
+  end = rhymes.best_end(group.map(draft => draft.candidates), must_end_alike)
     else panic("two of the lines have endings")
-  first = group.first_where(draft => draft.candidates.any(each => each.endings.has(ending)))
-    else panic("the ending came from one of the lines")
+  first =
+    group.first_where(draft => draft.can_keep(end)) else panic("the end came from one of the lines")
+  first_with_form = group.first_where(draft => draft.can_keep(end) and draft.has_form())
   :rhyme(Target {
-    ending,
-    line_number: first.line.number,
-    word: first.words[first.words.size - 1].text,
+    end,
+    first: first.last_word(),
+    first_with_form: first_with_form.map(draft => draft.last_word()),
   })
+}
+
+fn Draft.can_keep(self, end: LineEnd) -> Bool { @candidates.any(each => each.keeps(end)) }
+
+fn Draft.has_form(self) -> Bool { @candidates[0].reading.form is not none }
+
+fn Draft.last_word(self) -> LastWord {
+  LastWord { text: @words[@words.size - 1].text, line_number: @line.number }
 }
 
 // Takes the cheapest candidate that meets the goal, or else the cheapest of all.
 fn Draft.review(self, goal: Goal) -> LineReview {
   claim result.line == @line and says(result.words, @words) and result.is_best(@words)
-  claim is_verdict(result.rhyme, result.words, goal)
+  claim is_verdict(result.rhyme, result.words, result.form, goal)
 
-  at = @candidates.find_where(each => goal is :rhyme(target) and each.endings.has(target.ending))
-    else 0
+  at = @candidates.find_where(each => goal is :rhyme(target) and each.keeps(target.end)) else 0
   reviewed = review_line(@line, @words, @candidates[at].reading, goal)
   prove every form in @line.pattern.forms {
     every other: Way {
@@ -231,7 +241,7 @@ fn review_line(line: VerseLine, found: [Word], reading: Reading, goal: Goal) -> 
     result.words[at].pronunciation == word.entry.listed().get(reading.choices[at])
   }
 
-  claim is_verdict(result.rhyme, result.words, goal)
+  claim is_verdict(result.rhyme, result.words, result.form, goal)
 
   // The rhythm is judged just when every word is known.
   claim (result.stumbles is none) == found.any(word => word.entry.is_unknown())
@@ -241,7 +251,13 @@ fn review_line(line: VerseLine, found: [Word], reading: Reading, goal: Goal) -> 
 
   // LineReview's claims only know this of a call that has returned.
   prove (stumbles is none) == said.any(word => word.pronunciation is none)
-  LineReview { line, words: said, form: reading.form, stumbles, rhyme: rhyme_of(said, goal) }
+  LineReview {
+    line,
+    words: said,
+    form: reading.form,
+    stumbles,
+    rhyme: rhyme_of(said, reading.form, goal),
+  }
 }
 
 fn stumbles_of(said: [SaidWord], form: Form?) -> List<Stumble>? {
@@ -260,13 +276,13 @@ fn stumbles_of(said: [SaidWord], form: Form?) -> List<Stumble>? {
   rhythm.stumbles(syllables, try form)
 }
 
-fn rhyme_of(said: [SaidWord], goal: Goal) -> Rhyme {
-  claim is_verdict(result, said, goal)
+fn rhyme_of(said: [SaidWord], form: Form?, goal: Goal) -> Rhyme {
+  claim is_verdict(result, said, form, goal)
 
   match goal {
     :nothing => :not_needed
     :unknown => :unchecked
-    :rhyme(target) => match ends_in(said, target.ending) {
+    :rhyme(target) => match keeps_end(said, form, target.end) {
       some(true) => :kept(target)
       some(false) => :missed(target)
       none => :unchecked
@@ -275,6 +291,6 @@ fn rhyme_of(said: [SaidWord], goal: Goal) -> Rhyme {
 }
 
 // Returns none if the line doesn't end in a known word.
-fn ends_in(said: [SaidWord], ending: Ending) -> Bool? {
-  rhymes.endings(try said.last()?.pronunciation).has(ending)
+fn keeps_end(said: [SaidWord], form: Form?, end: LineEnd) -> Bool? {
+  rhymes.endings(try said.last()?.pronunciation).has(end.ending) and end.allows(form)
 }

@@ -14,7 +14,7 @@ fn verdicts(lines: [LineReview]) -> Text {
       :not_needed => "free"
       :unchecked => "unchecked"
       :kept(_) => "kept"
-      :missed(target) => "missed:{target.word}"
+      :missed(target) => "missed:{target.first.text}"
     })
     .join(" ")
 }
@@ -104,4 +104,34 @@ test "forms that tie are settled at the leftmost brackets where they differ" {
 test "a line with an unknown word has no form, and one with no words has the shortest" {
   lines = reviewed("@ (010|1|0) X\nzorp cat\n...")
   expect forms(lines) == "none 1" and lines[1].stumbles == [:missing(0, 0)]
+}
+
+test "a line takes another form to keep its rhyme, but not one that adds a stumble" {
+  lines = reviewed("@ (01|10) AA\nred day\nbirthday")
+  expect forms(lines) == "10 10" and verdicts(lines) == "kept kept"
+
+  torn = reviewed("@ (01|10) AA\nthe day\nbirthday")
+  expect forms(torn) == "01 10" and verdicts(torn) == "kept missed:day"
+}
+
+test "one pattern that can end either way holds the whole verse to its last beats" {
+  expect verdicts(reviewed("@ 1/10/1(0) AAX\nday\nbirthday\ncat")) == "kept missed:day free"
+  expect verdicts(reviewed("@ 1/10/(0)1 AAX\nday\nbirthday\ncat")) == "kept kept free"
+}
+
+test "if the beats tie, the first line that has a form and the sounds decides" {
+  (pattern, expected) = each(("(01|10)", "none 01 01 01"), ("(10|01)", "none 01 10 10"))
+  expect forms(reviewed("@ {pattern} AAAA\nzorp cat\nthe dog\nred cat\nred hat")) == expected
+
+  torn = reviewed("@ 1(0) AAA\nzorp day\n{each("day\nbirthday", "birthday\nday")}")
+  expect verdicts(torn) == "kept kept missed:day"
+}
+
+test "lines with unknown words rhyme by their sounds alone" {
+  expect verdicts(reviewed("@ 1(0) AAA\nzorp day\nzorp birthday\ncat")) == "kept kept missed:day"
+}
+
+test "a line that can't have the last beat isn't said another way for the sounds" {
+  lines = reviewed("@ 01(0) AAA\nthe seed\nthe seed\nthe cat read")
+  expect verdicts(lines) == "kept kept missed:seed" and last_sounds(lines[2]) == "R EH1 D"
 }

@@ -1,8 +1,8 @@
-// Chooses the sounds that a group of lines will rhyme on.
-import ./patterns { Pattern }
+// Chooses the sounds that a group of lines will rhyme on, and their last beat.
+import ./patterns { Form, Pattern }
 import ./pronunciations { Pronunciation, Sound, Stress }
 import ./readings { Reading }
-import ./rhythm { Cost }
+import ./rhythm { Beat, Cost }
 import ./words { Word }
 
 // The names of a word's sounds, from a stressed vowel to the end.
@@ -133,24 +133,65 @@ fn with_endings(reading: Reading, line: [Word]) -> Candidate {
   }
 }
 
-// How many lines can have an ending, and what that costs beyond their cheapest readings.
-type Support { lines: Int = 0, cost: Cost = Cost {} }
+// What a rhyme's lines are held to. It has a last beat only if they must end alike.
+pub data LineEnd { ending: Ending, last_beat: Beat? }
 
-// Returns the ending that the most lines can share, given each line's candidates. A tie goes to the
-// cheaper ending, and then to the earlier line's.
-pub fn best_ending(lines: [List<Candidate>]) -> Ending? {
-  var supports = Map<Ending, Support>()
-  for line in lines {
-    var counted = Set<Ending>()
-    for candidate in line {
-      for ending in candidate.endings {
-        if not counted.add(ending) { continue }
-        edit support = supports.get_or_insert(ending, Support {})
-        support.lines += 1
-        support.cost = support.cost.plus(candidate.reading.cost.minus(line[0].reading.cost))
+pub spec fn LineEnd.is_kept_by(self, last_word: Pronunciation, form: Form?) -> Bool {
+  is_ending(@ending, last_word)
+    and if @last_beat is some(beat) and form is some(beats) { beats.last() == beat }
+}
+
+// A line that has no form suits either beat.
+pub fn LineEnd.allows(self, form: Form?) -> Bool {
+  @last_beat is none or form is none or form?.last() == @last_beat
+}
+
+pub fn Candidate.keeps(self, end: LineEnd) -> Bool {
+  @endings.has(end.ending) and end.allows(@reading.form)
+}
+
+// A line, one of its candidates, and one of that candidate's endings.
+type Position = (Int, Int, Int)
+
+// How many lines can keep an end, what that costs beyond their cheapest readings, and where it's
+// first kept.
+type Support {
+  lines: Int = 0,
+  cost: Cost = Cost {},
+  first: Position,
+  first_with_form: Position? = none,
+}
+
+fn Support.add(edit self, reading: Reading, cheapest: Reading, position: Position) {
+  @lines += 1
+  @cost = @cost.plus(reading.cost.minus(cheapest.cost))
+  if @first_with_form is none and reading.form is not none { @first_with_form = position }
+}
+
+fn Support.order(self) -> (Int, Cost, Position, Position) {
+  (-@lines, @cost, @first, @first_with_form else @first)
+}
+
+// Returns the end that the most lines can share, given each line's candidates. A tie goes to the
+// cheaper end, and then to the earlier line's. If that line has no form, it leaves the two beats
+// tied, and the first line that has one decides.
+pub fn best_end(lines: [List<Candidate>], must_end_alike: Bool) -> LineEnd? {
+  last_beats: List<Beat?> = if must_end_alike { [:weak, :strong] } else { [none] }
+  var supports = Map<LineEnd, Support>()
+  for line_at, line in lines {
+    var counted = Set<LineEnd>()
+    for candidate_at, candidate in line {
+      for ending_at, ending in candidate.endings {
+        for last_beat in last_beats {
+          end = LineEnd { ending: copy ending, last_beat }
+          if not end.allows(candidate.reading.form) or not counted.add(end) { continue }
+          position = (line_at, candidate_at, ending_at)
+          supports.get_or_insert(end, Support { first: position })
+            .add(candidate.reading, line[0].reading, position)
+        }
       }
     }
   }
 
-  supports.entry_list().min_by(entry => (-entry.value.lines, entry.value.cost))?.key
+  supports.entry_list().min_by(entry => entry.value.order())?.key
 }

@@ -26,7 +26,7 @@ fn ending_for(last_words: Str, house: Str = "") -> Text? {
   merged = samples.merged(house)
   pattern = patterns.parse("1")
   lines = last_words.words().map(word => candidates(words.look_up(word, merged), pattern))
-  best_ending(lines).map(ending => ending.join(" "))
+  best_end(lines, must_end_alike: false).map(end => end.ending.join(" "))
 }
 
 test "the ending that most lines can share is chosen" {

@@ -10,6 +10,9 @@ pub data RhymeGroup { stanza: Int, letter: Char }
 pub data VerseLine { number: Int, text: Text, pattern: Frozen<Pattern>, group: RhymeGroup? }
 pub data Verse { header_number: Int, title: Text, lines: List<VerseLine> }
 
+// Whether lines that rhyme have to end on the same kind of beat.
+pub fn Verse.must_end_alike(self) -> Bool { @lines.any(line => line.pattern.can_end_either_way()) }
+
 type Header { number: Int, patterns: List<Frozen<Pattern>>, scheme: List<Char?>, title: Text }
 
 const expected_header = "expected a header such as \"@ 01010101/010101 ABCB Title\""

@@ -2,13 +2,13 @@
 // a rhyme are all held to one ending.
 part of reviews
 
-spec fn is_verdict(rhyme: Rhyme, said: [SaidWord], goal: Goal) -> Bool {
+spec fn is_verdict(rhyme: Rhyme, said: [SaidWord], form: Form?, goal: Goal) -> Bool {
   match goal {
     :nothing => rhyme == :not_needed
     :unknown => rhyme == :unchecked
     :rhyme(target) => match said.last()?.pronunciation {
       some(last) => rhyme
-        == if rhymes.is_ending(target.ending, last) { :kept(target) } else { :missed(target) }
+        == if target.end.is_kept_by(last, form) { :kept(target) } else { :missed(target) }
       none => rhyme == :unchecked
     }
   }
@@ -34,16 +34,16 @@ proof fn choice_is_as_good(
   beats: Form,
 ) {
   require chosen
-    == (draft.candidates.find_where(
-      each => goal is :rhyme(target) and each.endings.has(target.ending)
-    ) else 0)
+    == (draft.candidates.find_where(each => goal is :rhyme(target) and each.keeps(target.end))
+      else 0)
   require reviewed.line == draft.line and says(reviewed.words, draft.words)
   require every at, word in draft.words {
     draft.candidates[chosen].reading.choices.get(at) is some(choice)
       and reviewed.words[at].pronunciation == word.entry.listed().get(choice)
   }
 
-  require is_verdict(reviewed.rhyme, reviewed.words, goal) and readings.is_way(other, draft.words)
+  require is_verdict(reviewed.rhyme, reviewed.words, reviewed.form, goal)
+    and readings.is_way(other, draft.words)
   require reviewed.form == draft.candidates[chosen].reading.form
   require draft.line.pattern.forms.has(beats)
   claim reviewed.is_as_good_as(other, beats, draft.words)
@@ -92,6 +92,6 @@ spec fn are_checked_together(a: LineReview, b: LineReview) -> Bool {
 
 proof fn same_goal(a: LineReview, b: LineReview, goal: Goal) {
   require should_rhyme(a, b) and goal is :rhyme(_)
-  require is_verdict(a.rhyme, a.words, goal) and is_verdict(b.rhyme, b.words, goal)
+  require is_verdict(a.rhyme, a.words, a.form, goal) and is_verdict(b.rhyme, b.words, b.form, goal)
   claim are_checked_together(a, b)
 }
