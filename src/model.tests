@@ -1,5 +1,5 @@
-// Compares the review of a generated verse with a model that tries every way to say it. The model
-// works on the text of the sounds, and calls none of the program's code.
+// Compares the review of a generated verse with a model that tries every form and every way to say
+// it. The model works on the text of the sounds, and calls none of the program's code.
 import ./input { BadLine }
 import ./lexicon { Lexicon }
 import ./reviews
@@ -45,7 +45,34 @@ data Record {
   is_house: Bool,
 }
 
-data Line { words: [Spelling; 3], size: UpTo3, strong: [Bool; 6], beat_count: UpTo6 }
+table Choice  | text: Str | alternatives: Str {
+  absent      | ""        | ""
+  lone_weak   | "(0)"     | "|0"
+  lone_strong | "(1)"     | "|1"
+  either      | "(1|0)"   | "1|0"
+  inversion   | "(01|10)" | "01|10"
+  weak_run    | "(00|0|)" | "00|0|"
+}
+
+// Its pattern is some fixed beats between two choices.
+data Line {
+  words: [Spelling; 3],
+  size: UpTo3,
+  opening: Choice,
+  strong: [Bool; 6],
+  beat_count: UpTo6,
+  closing: Choice,
+}
+
+fn Line.fixed_beats(self) -> Text {
+  @strong[..@beat_count].map(is_strong => if is_strong { "1" } else { "0" }).join("")
+}
+
+fn Line.forms(self) -> List<Text> {
+  @opening.alternatives.split('|').list().flat_map(start => {
+    @closing.alternatives.split('|').map(end => "{start}{@fixed_beats()}{end}")
+  })
+}
 
 fn Record.sounds(self) -> Text {
   rest = @syllables[..@size].map(((vowel, consonant)) => "{vowel.text} {consonant.text}").join(" ")
@@ -67,8 +94,9 @@ fn lesser(a: Faults, b: Faults) -> Faults {
   if b < a { b } else { a }
 }
 
-// One way to say a line, with each word's sounds. An unknown word's are empty.
-data Way { sounds: List<Text>, faults: Faults }
+// One way to say a line, with each word's sounds. An unknown word's are empty, and so is the form
+// of its line.
+data Way { sounds: List<Text>, faults: Faults, form: Text = "" }
 
 fn can_take(digits: [u8], at: Int, is_strong: Bool) -> Bool {
   if digits[at] == '2' { return true }
@@ -113,7 +141,8 @@ fn word_ways(word: Spelling, records: [Record]) -> List<Way> {
   if ways.is_empty() { [Way { sounds: [""], faults: no_faults }] } else { ways }
 }
 
-// Returns the ways with the fewest stumbles. If a word is unknown, only the last has a choice.
+// Returns the ways with the fewest stumbles, in the order of their forms. If a word is unknown,
+// only the last has a choice.
 fn best_ways(line: Line, records: [Record]) -> List<Way> {
   words = line.words[..line.size]
   is_judged = words.all(word => records.any(each => each.word == word))
@@ -128,9 +157,11 @@ fn best_ways(line: Line, records: [Record]) -> List<Way> {
   }
 
   if not is_judged { return ways }
-  for edit way in ways {
-    way.faults = plus(way.faults, rhythm_faults(way.sounds, line.strong[..line.beat_count]))
-  }
+  ways = line.forms().flat_map(form => ways.map(way => Way {
+    sounds: way.sounds,
+    faults: plus(way.faults, rhythm_faults(way.sounds, form.bytes.map(digit => digit == '1'))),
+    form,
+  }))
 
   fewest = ways.map(way => way.faults[0]).min()
   ways.filter(way => way.faults[0] == fewest)
@@ -160,28 +191,49 @@ fn endings_of(way: Way) -> List<Text> {
 // A line's best ways, beside the way that the program chose and its verdict.
 data Outcome { number: Int, ways: List<Way>, chosen: Way, rhyme: reviews.Rhyme }
 
-fn Outcome.can_rhyme(self, ending: Str) -> Bool { @ways.any(way => endings_of(way).has(ending)) }
+// An ending and the digit of a last beat, which is empty if the lines needn't end alike.
+data Pair { ending: Text, beat: Text }
 
-// Returns the faults of the best way that has the ending, or else of the best of all.
-fn Outcome.faults_for(self, ending: Str) -> Faults {
-  best = @ways.min_by(way => (not endings_of(way).has(ending), way.faults)) else panic("no ways")
-  best.faults
+fn Way.keeps(self, pair: Pair) -> Bool {
+  endings_of(self).has(pair.ending) and (@form.is_empty() or @form.ends_with(pair.beat))
 }
 
-// The best ending loses the fewest rhymes, then has the fewest faults, and then is the earliest.
-fn score(group: [Outcome], ending: Str) -> (Int, Faults, Int) {
+fn Outcome.can_rhyme(self, pair: Pair) -> Bool { @ways.any(way => way.keeps(pair)) }
+
+// Returns the best way that keeps one of the pairs, or else the best of all.
+fn Outcome.best_for(self, pairs: [Pair]) -> Way {
+  @ways.min_by(way => (not pairs.any(pair => way.keeps(pair)), way.faults)) else panic("no ways")
+}
+
+fn Outcome.expect_best_for(self, pairs: [Pair]) {
+  best = @best_for(pairs)
+  expect @chosen.faults == best.faults and @chosen.form == best.form
+}
+
+// The best pair loses the fewest rhymes, then has the fewest faults, and then is the earliest.
+fn score(group: [Outcome], pair: Pair) -> (Int, Faults, Int) {
   var faults = no_faults
-  for line in group { faults = plus(faults, line.faults_for(ending)) }
-  first = group.first_where(line => line.can_rhyme(ending)) else panic("no line has the ending")
-  (group.count(line => not line.can_rhyme(ending)), faults, first.number)
+  for line in group { faults = plus(faults, line.best_for([pair]).faults) }
+  first = group.first_where(line => line.can_rhyme(pair)) else panic("no line keeps the pair")
+  (group.count(line => not line.can_rhyme(pair)), faults, first.number)
 }
 
-fn check_rhyme(group: [Outcome]) {
+fn best_pairs(group: [Outcome], must_end_alike: Bool) -> List<Pair> {
+  beats: List<Text> = if must_end_alike { ["0", "1"] } else { [""] }
+  endings = Set.of(group.flat_map(line => line.ways.flat_map(way => endings_of(way)))).keys()
+  possible = endings
+    .flat_map(ending => beats.map(beat => Pair { ending, beat }))
+    .filter(pair => group.any(line => line.can_rhyme(pair)))
+  best = possible.map(pair => score(group, pair)).min()
+  possible.filter(pair => score(group, pair) == best)
+}
+
+fn check_rhyme(group: [Outcome], must_end_alike: Bool) {
   known = group.filter(line => not endings_of(line.chosen).is_empty())
   if known.size < 2 {
     for line in group {
       expect line.rhyme == if group.size < 2 { :not_needed } else { :unchecked }
-      expect line.chosen.faults == line.faults_for("")
+      line.expect_best_for([])
     }
 
     return
@@ -192,22 +244,33 @@ fn check_rhyme(group: [Outcome]) {
     :not_needed | :unchecked => panic("the rhyme wasn't checked")
   }
 
-  ending = target.end.ending.join(" ")
-  possible = group.flat_map(line => line.ways.flat_map(way => endings_of(way)))
-  expect score(group, ending) == Set.of(possible).map(each => score(group, each)).min()
-  expect target.first.line_number == score(group, ending).2
+  pair = Pair { ending: target.end.ending.join(" "), beat: target.end.last_beat?.digit else "" }
+  tied = best_pairs(group, must_end_alike).filter(each => each.ending == pair.ending)
+  expect tied.has(pair)
+
+  // If the two beats still tie, the earliest line with a form that can keep either pair decides.
+  with_forms = group.filter(line => not line.chosen.form.is_empty())
+  if with_forms.first_where(line => tied.any(each => line.can_rhyme(each))) is some(decider) {
+    expect decider.best_for(tied).keeps(pair)
+  }
+
+  expect target.first.line_number == group.first_where(line => line.can_rhyme(pair))?.number
+  expect target.first_with_form?.line_number
+    == with_forms.first_where(line => line.can_rhyme(pair))?.number
   for line in group {
     own = endings_of(line.chosen)
-    expect own.has(ending) == line.can_rhyme(ending)
-    expect line.chosen.faults == line.faults_for(ending)
-    expect line.rhyme
-      == if own.is_empty() {
-        :unchecked
-      } else if own.has(ending) {
-        :kept(target)
-      } else {
-        :missed(target)
-      }
+    expect line.chosen.keeps(pair) == line.can_rhyme(pair)
+    line.expect_best_for([pair])
+    if own.is_empty() {
+      expect line.rhyme == :unchecked
+    } else if line.chosen.keeps(pair) {
+      expect line.rhyme == :kept(target)
+    } else {
+      expect line.rhyme == :missed(target)
+
+      // A note on the last beat needs a line to name.
+      expect not own.has(pair.ending) or target.first_with_form is not none
+    }
   }
 }
 
@@ -218,10 +281,7 @@ fn real_review(lines: [Line], scheme: [Letter], records: [Record]) -> List<revie
     merged.merge(word_lists.parse("{record.word.text} {record.sounds()}"), source)
   }
 
-  patterns = lines.map(line => {
-    line.strong[..line.beat_count].map(is_strong => if is_strong { "1" } else { "0" }).join("")
-  })
-
+  patterns = lines.map(line => "{line.opening.text}{line.fixed_beats()}{line.closing.text}")
   header = "@ {patterns.join("/")} {scheme.map(letter => letter.text).join("")}"
   texts = lines.map(line => line.words[..line.size].map(word => word.text).join(" "))
   reviews.review(verses.parse("{header}\n{texts.join("\n")}")[0], merged)
@@ -241,7 +301,9 @@ fn check_verse(lines: [Line], scheme: [Letter], records: [Record]) {
   for at, line in lines {
     ways = best_ways(line, records)
     said = reviewed[at].words.map(word => word.pronunciation.map(each => each.text()) else "")
-    chosen = ways.first_where(each => each.sounds == said) else panic("it isn't a best way")
+    form = reviewed[at].form.map(beats => beats.map(beat => beat.digit).join("")) else ""
+    chosen = ways.first_where(each => each.sounds == said and each.form == form)
+      else panic("it isn't a best way")
     expect reviewed[at].stumbles?.size == if said.has("") { none } else { chosen.faults[0] }
 
     letter = scheme[at % scheme.size]
@@ -250,11 +312,24 @@ fn check_verse(lines: [Line], scheme: [Letter], records: [Record]) {
       .push(Outcome { number: at + 2, ways, chosen, rhyme: reviewed[at].rhyme })
   }
 
-  for _, group in groups { check_rhyme(group) }
+  must_end_alike = lines.any(line => {
+    line.forms().any(form => form.ends_with("0")) and line.forms().any(form => form.ends_with("1"))
+  })
+
+  for _, group in groups { check_rhyme(group, must_end_alike) }
+}
+
+fn check_with_and_without_brackets(lines: [Line], scheme: [Letter], records: [Record]) {
+  check_verse(lines, scheme, records)
+  check_verse(
+    lines.map(line => Line { ..line, opening: :absent, closing: :absent }),
+    scheme,
+    records,
+  )
 }
 
 test "no other pronunciations give a better verse" (records: [Record; 9], lines: [Line; 3]) {
-  check_verse(lines, [:a, :a, :a], records)
+  check_with_and_without_brackets(lines, [:a, :a, :a], records)
 }
 
 test "each rhyme of any scheme is judged by itself" (
@@ -262,7 +337,9 @@ test "each rhyme of any scheme is judged by itself" (
   lines: [Line; 6],
   letters: [Letter; 6],
 ) {
-  for size in [1, 2, 3, 6] { check_verse(lines, letters[..size], records) }
+  for size in [1, 2, 3, 6] {
+    check_with_and_without_brackets(lines, letters[..size], records)
+  }
 }
 
 type RecordCount = Int where 0 <= it <= 4
@@ -272,5 +349,14 @@ test "a short word list leaves words unknown" (
   count: RecordCount,
   lines: [Line; 4],
 ) {
-  check_verse(lines, [:a, :a, :a, :a], records[..count])
+  check_with_and_without_brackets(lines, [:a, :a, :a, :a], records[..count])
+}
+
+// Ties are rare above, so these words all rhyme and can take either beat, and "three" is unknown.
+test "ties between the two last beats are settled as the model says" (lines: [Line; 4]) {
+  one = Record { word: :one, onset: :t, syllables: [(:main_a, :n); 3], size: 1, is_house: false }
+  two = Record { ..one, word: :two, syllables: [(:lesser_a, :n); 3], size: 2 }
+  short = lines.map(line => Line { ..line, beat_count: 1 })
+  check_verse(short, [:a, :a, :a, :a], [one, two])
+  check_verse(short[..3], [:a, :a, :a], [one, two])
 }
