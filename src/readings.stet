@@ -11,6 +11,10 @@ part proofs/readings
 // an unknown word. A line that has one has no form.
 pub data Reading { form: Form?, choices: List<Int>, cost: Cost }
 
+pub fn Reading.ends_like(self, other: Reading) -> Bool {
+  @choices.last() == other.choices.last() and @form?.last() == other.form?.last()
+}
+
 pub spec fn is_known(line: [Word]) -> Bool {
   every word in line { word.entry.listed().size > 0 }
 }
@@ -43,9 +47,10 @@ pub fn best(line: [Word], pattern: Pattern) -> List<Reading> {
 
   if line.any(word => word.entry.is_unknown()) { return unfitted(line) }
 
-  all = pattern.forms.flat_map(form => read_on(line, form))
+  var all = pattern.forms.flat_map(form => read_on(line, form))
   fewest = all.map(reading => reading.cost.stumbles).min() else panic("a known word can be said")
-  all.filter(reading => reading.cost.stumbles == fewest)
+  all.retain(reading => reading.cost.stumbles == fewest)
+  all
 }
 
 fn cost_of_choice(entry: Entry, choice: Int) -> Cost {

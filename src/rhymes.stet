@@ -106,28 +106,29 @@ pub spec fn are_candidates(found: [Candidate], line: [Word], pattern: Pattern) -
     }
 }
 
-// Returns the readings that suit the rhythm best, cheapest first, and then by their forms.
+// Returns the readings that suit the rhythm best, cheapest first, and then by their forms. Hundreds
+// of forms may tie, so of those that a rhyme can't tell apart, only the first is kept.
 pub fn candidates(line: [Word], pattern: Pattern) -> List<Candidate> {
   claim are_candidates(result, line, pattern)
 
-  best = readings.best(line, pattern)
-  spec unsorted = best
-  sorted = best.sorted_by(reading => reading.cost)
+  var best = readings.best(line, pattern)
+  best.sort_by(reading => reading.cost)
 
-  // Sorting keeps the same readings, so they're still the best.
-  prove if readings.is_known(line) { readings.are_best(sorted, line, pattern) } by {
-    readings.order_is_ignored(unsorted, sorted, line, pattern)
+  var found = List<Candidate>()
+  for reading in take best {
+    if not found.any(each => each.reading.ends_like(reading)) {
+      found.push(with_endings(reading, line))
+    }
   }
 
-  found = sorted.map(reading => with_endings(reading, line))
   found
 }
 
-fn with_endings(reading: Reading, line: [Word]) -> Candidate {
+fn with_endings(take reading: Reading, line: [Word]) -> Candidate {
   claim result.reading == reading and has_its_endings(result, line)
 
   if line.last() is some(last) and not last.entry.is_unknown() {
-    Candidate { reading, endings: endings(last.entry.alternates()[reading.choices[line.size - 1]]) }
+    Candidate { endings: endings(last.entry.alternates()[reading.choices[line.size - 1]]), reading }
   } else {
     Candidate { reading, endings: [] }
   }

@@ -49,3 +49,10 @@ test "an unknown word has no ending" {
   expect ending_for("zorp cat") == "AE T"
   expect ending_for("zorp zorp") is none
 }
+
+test "however many forms tie, a line has one candidate for each last word and last beat" {
+  line = words.look_up("cat ".repeat(8) + "read", samples.merged())
+  found = candidates(line, patterns.parse("(0|1)".repeat(9))).map(each => each.reading)
+  expect found.map(reading => (reading.choices[8], reading.form?.last()))
+    == [(0, :strong), (1, :strong), (0, :weak), (1, :weak)]
+}

@@ -32,3 +32,10 @@ awk 'BEGIN {
   for (n = 0; n < 10000; n++) print "w" n
 }' | "$PROGRAM" check -d dictionary -H house > report
 test "$(tail -n 1 report)" = "10,001 lines: 0 stumbles, 0 missed rhymes, 0 unknown words"
+
+# Each of these lines has 1,000 forms to try, and fits 01010101 best.
+awk 'BEGIN {
+  print "@ (|0|1|10|01)(11|01)(|0|1|11|00)(11|01)(|0|1|10|01)(0) ABAB"
+  for (n = 0; n < 400; n++) print "w1 w10 w2 w" (n * 10 + 1)
+}' | "$PROGRAM" check -d dictionary > report
+test "$(grep -c 'read as 01010101$' report)" -eq 400
