@@ -11,7 +11,7 @@ part proofs/readings
 // an unknown word. A line that has one has no form.
 pub data Reading { form: Form?, choices: List<Int>, cost: Cost }
 
-pub fn Reading.ends_like(self, other: Reading) -> Bool {
+fn Reading.ends_like(self, other: Reading) -> Bool {
   @choices.last() == other.choices.last() and @form?.last() == other.form?.last()
 }
 
@@ -44,13 +44,34 @@ pub spec fn from_dictionary(way: [Pronunciation], line: [Word]) -> Int {
 pub fn best(line: [Word], pattern: Pattern) -> List<Reading> {
   claim result.size > 0
   claim if is_known(line) { are_best(result, line, pattern) }
+  claim every reading in result { (reading.form is not none) == is_known(line) }
 
   if line.any(word => word.entry.is_unknown()) { return unfitted(line) }
 
-  var all = pattern.forms.flat_map(form => read_on(line, form))
+  var all = read_on_each(line, pattern)
+  spec tried = all
   fewest = all.map(reading => reading.cost.stumbles).min() else panic("a known word can be said")
   all.retain(reading => reading.cost.stumbles == fewest)
+  proof still_best(all, tried, line, pattern)
   all
+}
+
+// Sorts the readings by cost, and keeps only the first of those that end alike.
+pub fn cheapest_for_each_end(take all: List<Reading>) -> List<Reading> {
+  claim is_cheapest_first(result) and is_thinned(result, old all)
+
+  all.sort_by(reading => reading.cost)
+  spec sorted = all
+  prove is_cheapest_first(sorted)
+
+  var kept = List<Reading>()
+  for at, reading in take all {
+    invariant is_cheapest_first(kept) and is_thinned(kept, sorted[..at])
+
+    if not kept.any(each => each.ends_like(reading)) { kept.push(reading) }
+  }
+
+  kept
 }
 
 fn cost_of_choice(entry: Entry, choice: Int) -> Cost {
@@ -71,9 +92,26 @@ fn unfitted(line: [Word]) -> List<Reading> {
   [Reading { form: none, choices: List.filled(line.size, 0), cost: Cost {} }]
 }
 
+fn read_on_each(line: [Word], pattern: Pattern) -> List<Reading> {
+  proved require is_known(line)
+  claim result.size > 0 and cover_pattern(result, line, pattern)
+
+  var all = List<Reading>()
+  for at, form in pattern.forms {
+    invariant all.size >= at and every reading in all { reading.is_of(line, pattern) }
+    invariant every done in pattern.forms[..at] { covers(all, line, done) }
+
+    all += read_on(line, form)
+  }
+
+  all
+}
+
 // A line with no words misses every beat.
 fn read_on(line: [Word], form: Form) -> List<Reading> {
   proved require is_known(line)
+  claim result.size > 0 and covers(result, line, form)
+  claim every reading in result { reading.form == form and is_costed(reading, line, form) }
 
   if not line.is_empty() { return fitted(line, form) }
   [Reading { form, choices: [], cost: rhythm.first_row(form)[form.size].cost }]

@@ -219,7 +219,7 @@ fn Draft.review(self, goal: Goal) -> LineReview {
       if readings.is_way(other.words, @words) { reviewed.is_as_good_as(other.words, form, @words) }
     }
   } by {
-    choice_is_as_good(self, goal, at, reviewed, other.words, form)
+    choice_is_as_good(self, goal, at, reviewed, other, form)
   }
 
   reviewed
@@ -236,6 +236,9 @@ fn say(word: Word, choice: Int) -> SaidWord {
 pub fn SaidWord.syllables(self) -> List<Syllable>? { rhythm.syllables(try @pronunciation) }
 
 fn review_line(line: VerseLine, found: [Word], reading: Reading, goal: Goal) -> LineReview {
+  proved require (reading.form is not none) == readings.is_known(found)
+  proved require if reading.form is some(form) { line.pattern.forms.has(form) }
+  claim result.form == reading.form
   claim result.line == line and says(result.words, found)
   claim every at, word in found {
     result.words[at].pronunciation == word.entry.listed().get(reading.choices[at])

@@ -93,14 +93,10 @@ pub spec fn ends_in_known_word(line: [Word]) -> Bool {
 pub spec fn are_candidates(found: [Candidate], line: [Word], pattern: Pattern) -> Bool {
   found.size > 0
     and (every candidate in found { has_its_endings(candidate, line) })
-    and (every later in 0..found.size {
-      every at in 0..later {
-        found[at].reading.cost.is_at_most(
-          found[later].reading.cost.stumbles,
-          found[later].reading.cost.from_dictionary,
-        )
-      }
+    and (every candidate in found {
+      (candidate.reading.form is not none) == readings.is_known(line)
     })
+    and readings.is_cheapest_first(found.map(each => each.reading))
     and if readings.is_known(line) {
       readings.are_best(found.map(each => each.reading), line, pattern)
     }
@@ -111,24 +107,23 @@ pub spec fn are_candidates(found: [Candidate], line: [Word], pattern: Pattern) -
 pub fn candidates(line: [Word], pattern: Pattern) -> List<Candidate> {
   claim are_candidates(result, line, pattern)
 
-  var best = readings.best(line, pattern)
-  best.sort_by(reading => reading.cost)
-
-  var found = List<Candidate>()
-  for reading in take best {
-    if not found.any(each => each.reading.ends_like(reading)) {
-      found.push(with_endings(reading, line))
-    }
+  best = readings.best(line, pattern)
+  spec all = best
+  kept = readings.cheapest_for_each_end(best)
+  prove if readings.is_known(line) { readings.are_best(kept, line, pattern) } by {
+    readings.still_best(kept, all, line, pattern)
   }
 
+  found = kept.map(reading => with_endings(reading, line))
+  prove found.map(each => each.reading) == kept
   found
 }
 
-fn with_endings(take reading: Reading, line: [Word]) -> Candidate {
+fn with_endings(reading: Reading, line: [Word]) -> Candidate {
   claim result.reading == reading and has_its_endings(result, line)
 
   if line.last() is some(last) and not last.entry.is_unknown() {
-    Candidate { endings: endings(last.entry.alternates()[reading.choices[line.size - 1]]), reading }
+    Candidate { reading, endings: endings(last.entry.alternates()[reading.choices[line.size - 1]]) }
   } else {
     Candidate { reading, endings: [] }
   }

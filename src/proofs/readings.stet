@@ -257,35 +257,72 @@ pub spec fn Reading.last_word(self, line: [Word]) -> Pronunciation? {
   (try line.last()).entry.listed().get(try @choices.get(line.size - 1))
 }
 
-// The way has no fewer stumbles than the readings. If it has as few, one of them ends as it does,
-// with as many words said the house's way.
-pub spec fn is_matched(
-  way: [Pronunciation],
-  found: [Reading],
-  line: [Word],
-  beats: [Beat],
-) -> Bool {
-  (every reading in found { reading.cost.stumbles <= stumbles_in(way, beats) })
-    and ((every reading in found { reading.cost.stumbles < stumbles_in(way, beats) })
-      or any reading in found {
-        reading.last_word(line) == way.last()
-          and reading.cost.stumbles == stumbles_in(way, beats)
-          and reading.cost.from_dictionary <= from_dictionary(way, line)
-      })
+// The reading has fewer stumbles than the way does on this form. Or it has as few, ends in the same
+// pronunciation and beat, and says as many words the house's way.
+pub spec fn Reading.stands_for(self, way: [Pronunciation], form: Form, line: [Word]) -> Bool {
+  @cost.stumbles < stumbles_in(way, form)
+    or (@last_word(line) == way.last()
+      and @form?.last() == form.last()
+      and @cost.is_at_most(stumbles_in(way, form), from_dictionary(way, line)))
+}
+
+pub spec fn covers(found: [Reading], line: [Word], form: Form) -> Bool {
+  every other: Way {
+    if is_way(other.words, line) {
+      any reading in found { reading.stands_for(other.words, form, line) }
+    }
+  }
+}
+
+pub spec fn Reading.is_of(self, line: [Word], pattern: Pattern) -> Bool {
+  @form is some(form) and pattern.forms.has(form) and is_costed(self, line, form)
+}
+
+// Each reading is on one of the pattern's forms, and one stands for each way on each form.
+pub spec fn cover_pattern(found: [Reading], line: [Word], pattern: Pattern) -> Bool {
+  (every reading in found { reading.is_of(line, pattern) })
+    and every form in pattern.forms { covers(found, line, form) }
 }
 
 pub spec fn are_best(found: [Reading], line: [Word], pattern: Pattern) -> Bool {
-  (every reading in found {
-    reading.form is some(form) and pattern.forms.has(form) and is_costed(reading, line, form)
-  })
-    and every form in pattern.forms {
-      every other: Way {
-        if is_way(other.words, line) { is_matched(other.words, found, line, form) }
-      }
-    }
+  cover_pattern(found, line, pattern)
+    and every reading in found { reading.cost.stumbles == found[0].cost.stumbles }
 }
 
-pub proof fn order_is_ignored(found: [Reading], sorted: [Reading], line: [Word], pattern: Pattern) {
-  require are_best(found, line, pattern) and is_permutation(sorted, found)
-  claim are_best(sorted, line, pattern)
+// It costs no more than the other, and a rhyme can't tell them apart.
+spec fn Reading.replaces(self, other: Reading) -> Bool {
+  @ends_like(other) and @cost.is_at_most(other.cost.stumbles, other.cost.from_dictionary)
+}
+
+// Each reading that's dropped has more stumbles than one that's kept, or is replaced by one.
+pub spec fn is_thinned(kept: [Reading], all: [Reading]) -> Bool {
+  (every reading in kept { all.has(reading) }) and every other in all {
+    any reading in kept {
+      reading.cost.stumbles < other.cost.stumbles or reading.replaces(other)
+    }
+  }
+}
+
+pub spec fn is_cheapest_first(found: [Reading]) -> Bool {
+  every later in 0..found.size {
+    every at in 0..later {
+      found[at].cost.is_at_most(found[later].cost.stumbles, found[later].cost.from_dictionary)
+    }
+  }
+}
+
+pub proof fn still_covers(kept: [Reading], all: [Reading], line: [Word], form: Form) {
+  require is_thinned(kept, all) and covers(all, line, form)
+  require every reading in all { reading.choices.size == line.size }
+  claim covers(kept, line, form)
+}
+
+pub proof fn still_best(kept: [Reading], all: [Reading], line: [Word], pattern: Pattern) {
+  require is_thinned(kept, all) and cover_pattern(all, line, pattern)
+  require every reading in kept { reading.cost.stumbles == kept[0].cost.stumbles }
+  claim are_best(kept, line, pattern)
+
+  prove every form in pattern.forms { covers(kept, line, form) } by {
+    still_covers(kept, all, line, form)
+  }
 }

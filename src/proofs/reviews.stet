@@ -25,12 +25,20 @@ proof fn every_word_is_said(said: [SaidWord], way: [Pronunciation]) {
   }
 }
 
+proof fn candidate_keeps(candidate: Candidate, line: [Word], end: LineEnd, form: Form?) {
+  require rhymes.has_its_endings(candidate, line)
+  require candidate.reading.form is some(own) and form is some(other) and own.last() == other.last()
+  claim if candidate.reading.last_word(line) is some(last) {
+    candidate.keeps(end) == end.is_kept_by(last, form)
+  }
+}
+
 proof fn choice_is_as_good(
   draft: Draft,
   goal: Goal,
   chosen: Int,
   reviewed: LineReview,
-  other: [Pronunciation],
+  way: Way,
   beats: Form,
 ) {
   require chosen
@@ -43,28 +51,36 @@ proof fn choice_is_as_good(
   }
 
   require is_verdict(reviewed.rhyme, reviewed.words, reviewed.form, goal)
-    and readings.is_way(other, draft.words)
+    and readings.is_way(way.words, draft.words)
   require reviewed.form == draft.candidates[chosen].reading.form
   require draft.line.pattern.forms.has(beats)
-  claim reviewed.is_as_good_as(other, beats, draft.words)
+  claim reviewed.is_as_good_as(way.words, beats, draft.words)
 
   line = draft.words
-  if line.size > 0 {
-    found = draft.candidates.map(each => each.reading)
-    reading = draft.candidates[chosen].reading
-    prove readings.are_best(found, line, draft.line.pattern)
-    prove found[chosen] == reading
-    every_word_is_said(reviewed.words, readings.way_of(reading.choices, line))
-    prove rhymes.has_its_endings(draft.candidates[chosen], line)
-    if reading.cost.stumbles == readings.stumbles_in(other, beats) {
-      rival = found.find_where(
-        each => each.last_word(line) == other.last()
-          and each.cost.stumbles == readings.stumbles_in(other, beats)
-          and each.cost.from_dictionary <= readings.from_dictionary(other, line)
-      ) else 0
-      prove if chosen <= rival {
-        reading.cost.from_dictionary <= readings.from_dictionary(other, line)
-      }
+  other = way.words
+  found = draft.candidates.map(each => each.reading)
+  reading = draft.candidates[chosen].reading
+  prove readings.is_known(line)
+  prove readings.are_best(found, line, draft.line.pattern)
+  prove found[chosen] == reading
+  prove reading.is_of(line, draft.line.pattern)
+  every_word_is_said(reviewed.words, readings.way_of(reading.choices, line))
+  prove reviewed.stumbles?.size == reading.cost.stumbles
+  prove readings.from_dictionary(way_in(reviewed.words), line) == reading.cost.from_dictionary
+
+  prove readings.covers(found, line, beats)
+  rival = found.find_where(each => each.stands_for(other, beats, line)) else 0
+  prove found[rival].stands_for(other, beats, line)
+  prove found[rival].cost.stumbles == reading.cost.stumbles
+  if line.size > 0 and reading.cost.stumbles == readings.stumbles_in(other, beats) {
+    prove if chosen <= rival {
+      reading.cost.from_dictionary <= readings.from_dictionary(other, line)
+    }
+
+    if goal is :rhyme(target) {
+      prove reviewed.last_word() == reading.last_word(line)
+      candidate_keeps(draft.candidates[chosen], line, target.end, reviewed.form)
+      candidate_keeps(draft.candidates[rival], line, target.end, beats)
     }
   }
 }
