@@ -109,6 +109,10 @@ spec fn share_an_ending(a: LineReview, b: LineReview) -> Bool {
   }
 }
 
+spec fn end_on_different_beats(a: LineReview, b: LineReview) -> Bool {
+  a.form is some(first) and b.form is some(second) and first.last() != second.last()
+}
+
 pub fn review(verse: Verse, merged: Lexicon) -> List<LineReview> {
   // Each line is reviewed, and no other form or way to say its words is better.
   claim result.size == verse.lines.size
@@ -134,6 +138,24 @@ pub fn review(verse: Verse, merged: Lexicon) -> List<LineReview> {
           or result[b].rhyme is :missed(_)
           or share_an_ending(result[a], result[b])
       }
+    }
+  }
+
+  // Where a pattern can end either way, one of them is faulted if they end on different beats.
+  claim every a in 0..result.size {
+    every b in 0..a {
+      if should_rhyme(result[a], result[b]) and verse.has_two_last_beats() {
+        result[a].rhyme is :missed(_)
+          or result[b].rhyme is :missed(_)
+          or not end_on_different_beats(result[a], result[b])
+      }
+    }
+  }
+
+  // In any other verse, no line is held to a last beat.
+  claim every line in result {
+    if line.target() is some(target) {
+      (target.end.last_beat is not none) == verse.has_two_last_beats()
     }
   }
 
@@ -163,6 +185,7 @@ pub fn review(verse: Verse, merged: Lexicon) -> List<LineReview> {
 
 fn goals_of(drafts: [Draft], must_end_alike: Bool) -> Map<RhymeGroup?, Goal> {
   claim every group, goal in result { is_goal_for(goal, group, drafts) }
+  claim every _, goal in result { goal.has_beat_just_if(must_end_alike) }
 
   var goals = Map<RhymeGroup?, Goal>()
   for group, members in drafts.group_by(draft => draft.line.group) {
@@ -179,6 +202,7 @@ fn Draft.new(line: VerseLine, merged: Lexicon) -> Draft {
 
 fn goal_of(group: [Draft], must_end_alike: Bool) -> Goal {
   claim (result is :rhyme(_)) == (known_endings(group) >= 2)
+  claim result.has_beat_just_if(must_end_alike)
 
   prove every draft in group {
     draft.candidates[0].endings.is_empty() != rhymes.ends_in_known_word(draft.words)

@@ -172,22 +172,36 @@ fn Support.order(self) -> (Int, Cost, Position, Position) {
 // cheaper end, and then to the earlier line's. If that line has no form, it leaves the two beats
 // tied, and the first line that has one decides.
 pub fn best_end(lines: [List<Candidate>], must_end_alike: Bool) -> LineEnd? {
+  claim if result is some(end) { (end.last_beat is not none) == must_end_alike }
+
   last_beats: List<Beat?> = if must_end_alike { [:weak, :strong] } else { [none] }
   var supports = Map<LineEnd, Support>()
-  for line_at, line in lines {
-    var counted = Set<LineEnd>()
-    for candidate_at, candidate in line {
-      for ending_at, ending in candidate.endings {
-        for last_beat in last_beats {
-          end = LineEnd { ending: copy ending, last_beat }
-          if not end.allows(candidate.reading.form) or not counted.add(end) { continue }
-          position = (line_at, candidate_at, ending_at)
-          supports.get_or_insert(end, Support { first: position })
-            .add(candidate.reading, line[0].reading, position)
-        }
+  for at, line in lines { add_support(edit supports, at, line, last_beats) }
+
+  supports.entry_list().min_by(entry => entry.value.order())?.key
+}
+
+// Counts the line once toward each end that it can keep, by its first candidate that does.
+fn add_support(
+  edit supports: Map<LineEnd, Support>,
+  line_at: Int,
+  line: [Candidate],
+  last_beats: [Beat?],
+) {
+  claim every end: LineEnd {
+    if supports.has(end) { (old supports).has(end) or last_beats.has(end.last_beat) }
+  }
+
+  var counted = Set<LineEnd>()
+  for candidate_at, candidate in line {
+    for ending_at, ending in candidate.endings {
+      for last_beat in last_beats {
+        end = LineEnd { ending: copy ending, last_beat }
+        if not end.allows(candidate.reading.form) or not counted.add(end) { continue }
+        position = (line_at, candidate_at, ending_at)
+        supports.get_or_insert(end, Support { first: position })
+          .add(candidate.reading, line[0].reading, position)
       }
     }
   }
-
-  supports.entry_list().min_by(entry => entry.value.order())?.key
 }

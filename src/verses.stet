@@ -11,7 +11,20 @@ pub data VerseLine { number: Int, text: Text, pattern: Frozen<Pattern>, group: R
 pub data Verse { header_number: Int, title: Text, lines: List<VerseLine> }
 
 // Whether lines that rhyme have to end on the same kind of beat.
-pub fn Verse.must_end_alike(self) -> Bool { @lines.any(line => line.pattern.can_end_either_way()) }
+pub fn Verse.must_end_alike(self) -> Bool {
+  claim result == @has_two_last_beats()
+
+  @lines.any(line => line.pattern.can_end_either_way())
+}
+
+// Two forms of one pattern end differently.
+pub spec fn Verse.has_two_last_beats(self) -> Bool {
+  any line in @lines {
+    any a in line.pattern.forms {
+      any b in line.pattern.forms { a.last() != b.last() }
+    }
+  }
+}
 
 type Header { number: Int, patterns: List<Frozen<Pattern>>, scheme: List<Char?>, title: Text }
 

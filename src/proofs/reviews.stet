@@ -1,5 +1,5 @@
 // Why the candidate that's chosen for a line is the best way to say it, and why the lines of
-// a rhyme are all held to one ending.
+// a rhyme are all held to one ending and last beat.
 part of reviews
 
 spec fn is_verdict(rhyme: Rhyme, said: [SaidWord], form: Form?, goal: Goal) -> Bool {
@@ -94,6 +94,10 @@ spec fn is_goal_for(goal: Goal, group: RhymeGroup?, drafts: [Draft]) -> Bool {
   (goal is :rhyme(_)) == (known_endings(drafts.filter(draft => draft.line.group == group)) >= 2)
 }
 
+spec fn Goal.has_beat_just_if(self, must_end_alike: Bool) -> Bool {
+  if self is :rhyme(target) { (target.end.last_beat is not none) == must_end_alike }
+}
+
 proof fn two_make_a_rhyme(drafts: [Draft], a: Int, b: Int) {
   require 0 <= b < a < drafts.size and drafts[a].line.group == drafts[b].line.group
   require rhymes.ends_in_known_word(drafts[a].words) and rhymes.ends_in_known_word(drafts[b].words)
@@ -103,7 +107,10 @@ proof fn two_make_a_rhyme(drafts: [Draft], a: Int, b: Int) {
 spec fn are_checked_together(a: LineReview, b: LineReview) -> Bool {
   a.target() is not none
     and a.target() == b.target()
-    and (a.rhyme is :missed(_) or b.rhyme is :missed(_) or share_an_ending(a, b))
+    and if a.rhyme is not :missed(_) and b.rhyme is not :missed(_) {
+      share_an_ending(a, b)
+        and (a.target()?.end.last_beat is none or not end_on_different_beats(a, b))
+    }
 }
 
 proof fn same_goal(a: LineReview, b: LineReview, goal: Goal) {
