@@ -22,7 +22,21 @@ pub table PatternError | message: Str {
 // A pair of brackets, or the beats outside them, which are a part with one alternative.
 type Part { alternatives: List<List<Beat>> } where alternatives.size > 0
 
+// The beats are one alternative from each part.
+spec fn allows(parts: [Part], beats: [Beat]) -> Bool {
+  last = parts.last() else return beats.size == 0
+  any alternative in last.alternatives {
+    start = beats.size - alternative.size
+    start >= 0 and beats[start..] == alternative and allows(parts[..parts.size - 1], beats[..start])
+  }
+}
+
 pub fn parse(written: Str) -> Pattern {
+  // It has every form that its brackets allow, and no other.
+  claim if succeeds {
+    every form: Form { result.forms.has(form) == allows(parse_parts(written), form) }
+  }
+
   if written.is_empty() { fail PatternError.not_beats }
   parts = parse_parts(written)
 
@@ -70,8 +84,12 @@ fn parse_beats(written: Str) -> List<Beat> {
 }
 
 fn forms_of(parts: [Part]) -> List<Form> {
+  claim every form: Form { result.has(form) == allows(parts, form) }
+
   var forms: List<Form> = [[]]
-  for part in parts {
+  for at, part in parts {
+    invariant every form: Form { forms.has(form) == allows(parts[..at], form) }
+
     forms = forms.flat_map(start => part.alternatives.map(beats => start + beats))
   }
 
