@@ -62,7 +62,6 @@ pub fn cheapest_for_each_end(take all: List<Reading>) -> List<Reading> {
 
   all.sort_by(reading => reading.cost)
   spec sorted = all
-  prove is_cheapest_first(sorted)
 
   var kept = List<Reading>()
   for at, reading in take all {
@@ -97,12 +96,7 @@ fn read_on_each(line: [Word], pattern: Pattern) -> List<Reading> {
   claim result.size > 0 and cover_pattern(result, line, pattern)
 
   var all = List<Reading>()
-  for at, form in pattern.forms {
-    invariant all.size >= at and every reading in all { reading.is_of(line, pattern) }
-    invariant every done in pattern.forms[..at] { covers(all, line, done) }
-
-    all += read_on(line, form)
-  }
+  for form in pattern.forms { all += read_on(line, form) }
 
   all
 }

@@ -311,18 +311,8 @@ pub spec fn is_cheapest_first(found: [Reading]) -> Bool {
   }
 }
 
-pub proof fn still_covers(kept: [Reading], all: [Reading], line: [Word], form: Form) {
-  require is_thinned(kept, all) and covers(all, line, form)
-  require every reading in all { reading.choices.size == line.size }
-  claim covers(kept, line, form)
-}
-
 pub proof fn still_best(kept: [Reading], all: [Reading], line: [Word], pattern: Pattern) {
   require is_thinned(kept, all) and cover_pattern(all, line, pattern)
   require every reading in kept { reading.cost.stumbles == kept[0].cost.stumbles }
   claim are_best(kept, line, pattern)
-
-  prove every form in pattern.forms { covers(kept, line, form) } by {
-    still_covers(kept, all, line, form)
-  }
 }

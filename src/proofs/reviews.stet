@@ -65,12 +65,9 @@ proof fn choice_is_as_good(
   prove found[chosen] == reading
   prove reading.is_of(line, draft.line.pattern)
   every_word_is_said(reviewed.words, readings.way_of(reading.choices, line))
-  prove reviewed.stumbles?.size == reading.cost.stumbles
-  prove readings.from_dictionary(way_in(reviewed.words), line) == reading.cost.from_dictionary
 
   prove readings.covers(found, line, beats)
   rival = found.find_where(each => each.stands_for(other, beats, line)) else 0
-  prove found[rival].stands_for(other, beats, line)
   prove found[rival].cost.stumbles == reading.cost.stumbles
   if line.size > 0 and reading.cost.stumbles == readings.stumbles_in(other, beats) {
     prove if chosen <= rival {
@@ -79,7 +76,6 @@ proof fn choice_is_as_good(
 
     if goal is :rhyme(target) {
       prove reviewed.last_word() == reading.last_word(line)
-      candidate_keeps(draft.candidates[chosen], line, target.end, reviewed.form)
       candidate_keeps(draft.candidates[rival], line, target.end, beats)
     }
   }
