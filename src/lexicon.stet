@@ -26,6 +26,10 @@ pub fn Entry.alternates(self) -> List<Pronunciation> {
   @house + @dictionary
 }
 
+pub fn Entry.alternate(self, choice: Int) -> read Pronunciation {
+  if choice < @house.size { @house[choice] } else { @dictionary[choice - @house.size] }
+}
+
 pub spec fn Entry.listed(self) -> [Pronunciation] { @house + @dictionary }
 
 pub spec fn Entry.has(self, pronunciation: Pronunciation) -> Bool {

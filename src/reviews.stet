@@ -252,7 +252,7 @@ fn Draft.review(self, goal: Goal) -> LineReview {
 fn say(word: Word, choice: Int) -> SaidWord {
   SaidWord {
     text: word.text,
-    pronunciation: if word.entry.is_unknown() { none } else { word.entry.alternates()[choice] },
+    pronunciation: if word.entry.is_unknown() { none } else { word.entry.alternate(choice) },
     is_alternate: choice > 0,
   }
 }

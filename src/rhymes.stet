@@ -114,16 +114,18 @@ pub fn candidates(line: [Word], pattern: Pattern) -> List<Candidate> {
     readings.still_best(kept, all, line, pattern)
   }
 
-  found = kept.map(reading => with_endings(reading, line))
-  prove found.map(each => each.reading) == kept
+  spec offered = kept
+  var found = List<Candidate>()
+  for reading in take kept { found.push(with_endings(reading, line)) }
+  prove found.map(each => each.reading) == offered
   found
 }
 
-fn with_endings(reading: Reading, line: [Word]) -> Candidate {
+fn with_endings(take reading: Reading, line: [Word]) -> Candidate {
   claim result.reading == reading and has_its_endings(result, line)
 
   if line.last() is some(last) and not last.entry.is_unknown() {
-    Candidate { reading, endings: endings(last.entry.alternates()[reading.choices[line.size - 1]]) }
+    Candidate { endings: endings(last.entry.alternate(reading.choices[line.size - 1])), reading }
   } else {
     Candidate { reading, endings: [] }
   }
