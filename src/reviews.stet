@@ -177,6 +177,8 @@ pub fn review(verse: Verse, merged: Lexicon) -> List<LineReview> {
     two_make_a_rhyme(drafts, a, b)
     prove goals.get(drafts[a].line.group) is some(goal)
       and is_goal_for(goal, drafts[a].line.group, drafts)
+
+    // Two lines that keep one goal share its ending, and its last beat if it has one.
     same_goal(reviewed[a], reviewed[b], goals[drafts[a].line.group])
   }
 

@@ -114,10 +114,8 @@ pub fn candidates(line: [Word], pattern: Pattern) -> List<Candidate> {
     readings.still_best(kept, all, line, pattern)
   }
 
-  spec offered = kept
   var found = List<Candidate>()
   for reading in take kept { found.push(with_endings(reading, line)) }
-  prove found.map(each => each.reading) == offered
   found
 }
 

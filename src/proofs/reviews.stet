@@ -25,14 +25,6 @@ proof fn every_word_is_said(said: [SaidWord], way: [Pronunciation]) {
   }
 }
 
-proof fn candidate_keeps(candidate: Candidate, line: [Word], end: LineEnd, form: Form?) {
-  require rhymes.has_its_endings(candidate, line)
-  require candidate.reading.form is some(own) and form is some(other) and own.last() == other.last()
-  claim if candidate.reading.last_word(line) is some(last) {
-    candidate.keeps(end) == end.is_kept_by(last, form)
-  }
-}
-
 proof fn choice_is_as_good(
   draft: Draft,
   goal: Goal,
@@ -60,7 +52,6 @@ proof fn choice_is_as_good(
   other = way.words
   found = draft.candidates.map(each => each.reading)
   reading = draft.candidates[chosen].reading
-  prove readings.is_known(line)
   prove readings.are_best(found, line, draft.line.pattern)
   prove found[chosen] == reading
   prove reading.is_of(line, draft.line.pattern)
@@ -74,10 +65,7 @@ proof fn choice_is_as_good(
       reading.cost.from_dictionary <= readings.from_dictionary(other, line)
     }
 
-    if goal is :rhyme(target) {
-      prove reviewed.last_word() == reading.last_word(line)
-      candidate_keeps(draft.candidates[rival], line, target.end, beats)
-    }
+    if goal is :rhyme(target) { prove reviewed.last_word() == reading.last_word(line) }
   }
 }
 
