@@ -1,7 +1,10 @@
 # Notes
 
 ## Open questions about the spec
-None.
+- Should a small word be said its first way even where that adds a stumble? With `AND  AH0 N D`
+  listed first, "Happy and bright" would stumble under `1011`, though it fits with `AE1 N D`. The
+  ticket on small words makes no exception, but rule 5 forbids that stumble, and the ticket doesn't
+  name it. So for now rule 5 wins, and such a word keeps its stressed way and its `say` note.
 
 ## Rules that must always hold
 1. A word that's in neither list is never given a syllable count. Its line's rhythm isn't judged,
@@ -19,6 +22,11 @@ None.
    stumbles and its last beat for the rhyme.
 10. Where a pattern can end either way, lines that have forms are passed as rhyming only if they end
     on the same kind of beat.
+11. Before a line's last word, I'm never told how to say a small word just because it falls on a
+    weak beat. A small word is one whose pronunciations all have exactly one syllable.
+12. The stresses that I'm shown are those that the line was judged by, and a word that's said any
+    way but its first has a `say` note.
+13. The rule for small words changes nothing in a verse that has none, and doesn't slow it.
 
 ## Other rules that a user would notice
 - The first bad line in any file stops the command, with its file and number, and nothing is printed.
@@ -51,6 +59,12 @@ None.
 - If the house doesn't settle a tie, it goes to fewer extra or missing syllables, then to fewer
   syllables read against their stress, then to the pronunciations that are listed earlier, and then
   to the form with the earlier alternative, at the leftmost brackets where they differ.
+- A line's form, its rhyme and its words are chosen with every pronunciation of its small words on
+  offer. Only then do those before the last word go back to their first ways, and nothing else is
+  chosen again. So a line isn't given another form to save a `say` note.
+- If they can't all go back without adding a stumble, as many as possible do, and the rest stay as
+  they were chosen. A tie goes to fewer extra or missing syllables, then to fewer read against their
+  stress.
 - In a line with an unknown word, the other words take their first pronunciations. A known last word
   is still chosen for the rhyme, and checked.
 - Only a line's last word rhymes, and a word rhymes with itself.
