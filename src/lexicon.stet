@@ -30,6 +30,14 @@ pub fn Entry.alternate(self, choice: Int) -> read Pronunciation {
   if choice < @house.size { @house[choice] } else { @dictionary[choice - @house.size] }
 }
 
+// Keeps just these two choices, which may be the same one. The favored one counts as the house's.
+pub fn Entry.narrowed_to(self, favored: Int, other: Int) -> Entry {
+  Entry {
+    house: [@alternate(favored)],
+    dictionary: if other == favored { [] } else { [@alternate(other)] },
+  }
+}
+
 pub spec fn Entry.listed(self) -> [Pronunciation] { @house + @dictionary }
 
 pub spec fn Entry.has(self, pronunciation: Pronunciation) -> Bool {

@@ -112,7 +112,7 @@ fn read_on(line: [Word], form: Form) -> List<Reading> {
 }
 
 // Returns the best reading for each pronunciation of the last word.
-fn fitted(line: [Word], beats: [Beat]) -> List<Reading> {
+pub fn fitted(line: [Word], beats: [Beat]) -> List<Reading> {
   proved require is_known(line) and line.size > 0
   claim result.size == line[line.size - 1].entry.listed().size
   claim every choice, reading in result { is_best_ending_in(reading, choice, line, beats) }
