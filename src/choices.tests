@@ -81,9 +81,8 @@ test "each line's form is its first note" with scenarios {
              read as 010101010
              say "every" as EH1 V R IY0
         4 A  I  send  a  card  today  to  say
-             1  1     0  1     01     0   1
+             1  1     0  1     01     1   1
              read as 01010101
-             say "to" as T IH0
         5 A  Love  and  a  happy  happy  day
              1     0    0  10     10     1
              read as 10010101

@@ -188,8 +188,35 @@ fn endings_of(way: Way) -> List<Text> {
   found
 }
 
-// A line's best ways, beside the way that the program chose and its verdict.
-data Outcome { number: Int, ways: List<Way>, chosen: Way, rhyme: reviews.Rhyme }
+// Returns what a way may become once its small words are said their first ways. As many as can
+// without adding a stumble are, and all else stays as it is.
+fn usual_sounds(way: Way, line: Line, records: [Record]) -> List<List<Text>> {
+  if way.form.is_empty() { return [way.sounds] }
+  var options: List<Way> = [Way { sounds: [], faults: no_faults }]
+  for at, sounds in way.sounds {
+    listed = word_ways(line.words[at], records).map(each => each.sounds[0])
+    is_small = listed.all(each => each.bytes.count(byte => byte.is_digit()) == 1)
+    usual = if is_small and at < line.size - 1 { listed[0] } else { sounds }
+    options = options.flat_map(start => Set.of([usual, sounds]).keys().map(next => Way {
+      sounds: start.sounds + [next],
+      faults: plus(start.faults, [0, if next == usual { 0 } else { 1 }, 0, 0, 0]),
+    }))
+  }
+
+  strong = way.form.bytes.map(digit => digit == '1')
+  for edit option in options {
+    option.faults = plus(option.faults, rhythm_faults(option.sounds, strong))
+  }
+
+  fewest = options.map(option => option.faults).min()
+  options.filter(option => option.faults == fewest).map(option => option.sounds)
+}
+
+// A line's best ways, beside the program's verdict and the ways that could have become what it
+// said. Those all have the same form, last word and number of stumbles.
+data Outcome { number: Int, ways: List<Way>, origins: List<Way>, rhyme: reviews.Rhyme }
+
+fn Outcome.chosen(self) -> Way { @origins[0] }
 
 // An ending and the digit of a last beat, which is empty if the lines needn't end alike.
 data Pair { ending: Text, beat: Text }
@@ -207,7 +234,7 @@ fn Outcome.best_for(self, pairs: [Pair]) -> Way {
 
 fn Outcome.expect_best_for(self, pairs: [Pair]) {
   best = @best_for(pairs)
-  expect @chosen.faults == best.faults and @chosen.form == best.form
+  expect @origins.any(way => way.faults == best.faults and way.form == best.form)
 }
 
 // The best pair loses the fewest rhymes, then has the fewest faults, and then is the earliest.
@@ -229,7 +256,7 @@ fn best_pairs(group: [Outcome], must_end_alike: Bool) -> List<Pair> {
 }
 
 fn check_rhyme(group: [Outcome], must_end_alike: Bool) {
-  known = group.filter(line => not endings_of(line.chosen).is_empty())
+  known = group.filter(line => not endings_of(line.chosen()).is_empty())
   if known.size < 2 {
     for line in group {
       expect line.rhyme == if group.size < 2 { :not_needed } else { :unchecked }
@@ -249,7 +276,7 @@ fn check_rhyme(group: [Outcome], must_end_alike: Bool) {
   expect tied.has(pair)
 
   // If the two beats still tie, the earliest line with a form that can keep either pair decides.
-  with_forms = group.filter(line => not line.chosen.form.is_empty())
+  with_forms = group.filter(line => not line.chosen().form.is_empty())
   if with_forms.first_where(line => tied.any(each => line.can_rhyme(each))) is some(decider) {
     expect decider.best_for(tied).keeps(pair)
   }
@@ -258,12 +285,12 @@ fn check_rhyme(group: [Outcome], must_end_alike: Bool) {
   expect target.first_with_form?.line_number
     == with_forms.first_where(line => line.can_rhyme(pair))?.number
   for line in group {
-    own = endings_of(line.chosen)
-    expect line.chosen.keeps(pair) == line.can_rhyme(pair)
+    own = endings_of(line.chosen())
+    expect line.chosen().keeps(pair) == line.can_rhyme(pair)
     line.expect_best_for([pair])
     if own.is_empty() {
       expect line.rhyme == :unchecked
-    } else if line.chosen.keeps(pair) {
+    } else if line.chosen().keeps(pair) {
       expect line.rhyme == :kept(target)
     } else {
       expect line.rhyme == :missed(target)
@@ -302,14 +329,18 @@ fn check_verse(lines: [Line], scheme: [Letter], records: [Record]) {
     ways = best_ways(line, records)
     said = reviewed[at].words.map(word => word.pronunciation.map(each => each.text()) else "")
     form = reviewed[at].form.map(beats => beats.map(beat => beat.digit).join("")) else ""
-    chosen = ways.first_where(each => each.sounds == said and each.form == form)
-      else panic("it isn't a best way")
+    origins = ways.filter(way => way.form == form and usual_sounds(way, line, records).has(said))
+    chosen = origins.first() else panic("it isn't a best way")
     expect reviewed[at].stumbles?.size == if said.has("") { none } else { chosen.faults[0] }
+    for word_at, word in reviewed[at].words {
+      first = word_ways(line.words[word_at], records)[0].sounds[0]
+      expect word.is_alternate == (said[word_at] != first)
+    }
 
     letter = scheme[at % scheme.size]
     stanza = if letter == :free { at } else { at / scheme.size }
     groups.get_or_insert((stanza, letter), [])
-      .push(Outcome { number: at + 2, ways, chosen, rhyme: reviewed[at].rhyme })
+      .push(Outcome { number: at + 2, ways, origins, rhyme: reviewed[at].rhyme })
   }
 
   must_end_alike = lines.any(line => {
@@ -359,4 +390,11 @@ test "ties between the two last beats are settled as the model says" (lines: [Li
   short = lines.map(line => Line { ..line, beat_count: 1 })
   check_verse(short, [:a, :a, :a, :a], [one, two])
   check_verse(short[..3], [:a, :a, :a], [one, two])
+}
+
+// Small words with several ways are rare above, so here every word but "three" is small.
+test "small words are said as the model says" (records: [Record; 9], lines: [Line; 4]) {
+  small =
+    records.map(record => if record.word == :three { record } else { Record { ..record, size: 1 } })
+  check_with_and_without_brackets(lines, [:a, :a, :a, :a], small)
 }

@@ -3,9 +3,10 @@
 import ./lexicon { Lexicon }
 import ./patterns { Form }
 import ./pronunciations { Pronunciation }
-import ./readings { Reading, Way }
+import ./readings { Way }
 import ./rhymes { Candidate, Ending, LineEnd }
 import ./rhythm { Stumble, Syllable }
+import ./small_words
 import ./verses { RhymeGroup, Verse, VerseLine }
 import ./words { Word }
 
@@ -233,13 +234,16 @@ fn Draft.last_word(self) -> LastWord {
   LastWord { text: @words[@words.size - 1].text, line_number: @line.number }
 }
 
-// Takes the cheapest candidate that meets the goal, or else the cheapest of all.
+// Takes the cheapest candidate that meets the goal, or else the cheapest of all. Its small words
+// are settled last, so that they don't change what else is chosen.
 fn Draft.review(self, goal: Goal) -> LineReview {
   claim result.line == @line and says(result.words, @words) and result.is_best(@words)
   claim is_verdict(result.rhyme, result.words, result.form, goal)
 
   at = @candidates.find_where(each => goal is :rhyme(target) and each.keeps(target.end)) else 0
-  reviewed = review_line(@line, @words, @candidates[at].reading, goal)
+  reading = @candidates[at].reading
+  choices = small_words.usual_choices(reading, @words)
+  reviewed = review_line(@line, @words, reading.form, choices, goal)
   prove every form in @line.pattern.forms {
     every other: Way {
       if readings.is_way(other.words, @words) { reviewed.is_as_good_as(other.words, form, @words) }
@@ -261,13 +265,19 @@ fn say(word: Word, choice: Int) -> SaidWord {
 
 pub fn SaidWord.syllables(self) -> List<Syllable>? { rhythm.syllables(try @pronunciation) }
 
-fn review_line(line: VerseLine, found: [Word], reading: Reading, goal: Goal) -> LineReview {
-  proved require (reading.form is not none) == readings.is_known(found)
-  proved require if reading.form is some(form) { line.pattern.forms.has(form) }
-  claim result.form == reading.form
+fn review_line(
+  line: VerseLine,
+  found: [Word],
+  form: Form?,
+  choices: [Int],
+  goal: Goal,
+) -> LineReview {
+  proved require (form is not none) == readings.is_known(found)
+  proved require if form is some(beats) { line.pattern.forms.has(beats) }
+  claim result.form == form
   claim result.line == line and says(result.words, found)
   claim every at, word in found {
-    result.words[at].pronunciation == word.entry.listed().get(reading.choices[at])
+    result.words[at].pronunciation == word.entry.listed().get(choices[at])
   }
 
   claim is_verdict(result.rhyme, result.words, result.form, goal)
@@ -275,18 +285,12 @@ fn review_line(line: VerseLine, found: [Word], reading: Reading, goal: Goal) -> 
   // The rhythm is judged just when every word is known.
   claim (result.stumbles is none) == found.any(word => word.entry.is_unknown())
 
-  said = List.filled_by(found.size, at => say(found[at], reading.choices[at]))
-  stumbles = stumbles_of(said, reading.form)
+  said = List.filled_by(found.size, at => say(found[at], choices[at]))
+  stumbles = stumbles_of(said, form)
 
   // LineReview's claims only know this of a call that has returned.
   prove (stumbles is none) == said.any(word => word.pronunciation is none)
-  LineReview {
-    line,
-    words: said,
-    form: reading.form,
-    stumbles,
-    rhyme: rhyme_of(said, reading.form, goal),
-  }
+  LineReview { line, words: said, form, stumbles, rhyme: rhyme_of(said, form, goal) }
 }
 
 fn stumbles_of(said: [SaidWord], form: Form?) -> List<Stumble>? {
