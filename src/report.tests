@@ -78,3 +78,33 @@ test "the report shows each unknown word, stumble and missed rhyme of the text" 
   expect body.count("stumble: ") == reviewed.sum(line => line.stumbles?.size else 0)
   expect body.count("missed rhyme: ") == reviewed.count(line => line.rhyme is :missed(_))
 }
+
+table NotedWord | text: Str | first: Str {
+  to            | "to"      | "T UW1"
+  a             | "a"       | "AH0"
+  past          | "read"    | "R EH1 D"
+  all           | "every"   | "EH1 V ER0 IY0"
+  gift          | "present" | "P R EH1 Z AH0 N T"
+}
+
+// The claims end at the review, so this reads the stresses and the notes that are printed.
+test "a line shows the stresses that it's judged by, and notes each way but a first" (
+  line: [NotedWord; 5],
+  strong: [Bool; 7],
+) {
+  pattern = strong.map(is_strong => if is_strong { "1" } else { "0" }).join("")
+  card = "@ {pattern} X\n{line.map(word => word.text).join(" ")}"
+  merged = samples.merged("to  T UW1\nto  T AH0")
+  said = reviews.review(verses.parse(card)[0], merged)[0].words
+    .filter_map(word => word.pronunciation.map(each => each.text()))
+  rows = report_on(card, merged).body.lines().map(row => "{row.trim()}")
+
+  var notes = List<Text>()
+  for at, word in line {
+    expect rows[2].words().get(at)?.bytes == said[at].bytes.filter(byte => byte.is_digit())
+    if said[at] != word.first { notes.push("say \"{word.text}\" as {said[at]}") }
+  }
+
+  expect rows.filter(row => row.starts_with("say ")) == notes
+  expect said[..4].all(sounds => sounds != "T AH0" and sounds != "R IY1 D")
+}

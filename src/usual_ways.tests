@@ -1,0 +1,240 @@
+// Runs the real main on verses with small words.
+import server/scenarios { CommandResult, run_command, write_file }
+import ./main
+
+const dictionary = """
+  A  AH0
+  A(1)  EY1
+  ALL  AO1 L
+  AND  AH0 N D
+  AND(1)  AE1 N D
+  BRIGHT  B R AY1 T
+  BRING  B R IH1 NG
+  CARD  K AA1 R D
+  CHEER  CH IH1 R
+  DAY  D EY1
+  DEAR  D IH1 R
+  EVERY  EH1 V ER0 IY0
+  EVERY(1)  EH1 V R IY0
+  FOR  F AO1 R
+  FOR(1)  F ER0
+  HAPPY  HH AE1 P IY0
+  HOME  HH OW1 M
+  HOPE  HH OW1 P
+  I  AY1
+  IN  IH0 N
+  IN(1)  IH1 N
+  IS  IH1 Z
+  IS(1)  IH0 Z
+  JOY  JH OY1
+  LOVE  L AH1 V
+  ME  M IY1
+  MY  M AY1
+  NEED  N IY1 D
+  OUR  AW1 ER0
+  OUR(1)  AW1 R
+  READ  R EH1 D
+  READ(1)  R IY1 D
+  SAY  S EY1
+  SEND  S EH1 N D
+  SPECIAL  S P EH1 SH AH0 L
+  THE  DH AH0
+  THE(1)  DH AH1
+  THE(2)  DH IY0
+  THIS  DH IH1 S
+  THIS(1)  DH IH0 S
+  TO  T UW1
+  TO(1)  T IH0
+  TO(2)  T AH0
+  TODAY  T AH0 D EY1
+  TODAY(1)  T UW0 D EY1
+  TRUE  T R UW1
+  WAY  W EY1
+  WISH  W IH1 SH
+  WISHING  W IH1 SH IH0 NG
+  WITH  W IH1 DH
+  WITH(1)  W IH1 TH
+  WITH(2)  W IH0 TH
+  WITH(3)  W IH0 DH
+  YEAR  Y IH1 R
+  YOU  Y UW1
+  YOUR  Y AO1 R
+  YOUR(1)  Y UH1 R
+  """
+
+fn expect_report(card: Str, report: Str, exit_code: u8, house: Str = "") {
+  scenarios.run(main.main, autostart: false, files: [("cmu", dictionary)], () => {
+    write_file("house", house)
+    expect run_command("check -d cmu -H house", input: card)
+      == CommandResult { exit_code, stdout: "{report}\n" }
+  })
+}
+
+test "small words show their first stresses, and get no notes" with scenarios {
+  card = """
+    @ 01010101/010101 ABCB Mother's Day
+    For all the love you bring to me,
+    For all your joy and cheer,
+    I send this card to say to you,
+    With love for all the year.
+    """
+  report = """
+    -:1: Mother's Day
+        2 A  For  all  the  love  you  bring  to  me
+             1    1    0    1     1    1      1   1
+        3 B  For  all  your  joy  and  cheer
+             1    1    1     1    0    1
+        4 C  I  send  this  card  to  say  to  you
+             1  1     1     1     1   1    1   1
+        5 B  With  love  for  all  the  year
+             1     1     1    1    0    1
+
+    4 lines: 0 stumbles, 0 missed rhymes, 0 unknown words
+    """
+  expect_report(card, report, exit_code: 0)
+}
+
+test "a word with a longer way keeps its note" with scenarios {
+  card = """
+    @ 01010101 AA Longer words
+    With love for every special day,
+    Our home is bright in every way.
+    """
+  report = """
+    -:1: Longer words
+        2 A  With  love  for  every  special  day
+             1     1     1    10     10       1
+             say "every" as EH1 V R IY0
+        3 A  Our  home  is  bright  in  every  way
+             1    1     1   1       0   10     1
+             say "Our" as AW1 R
+             say "every" as EH1 V R IY0
+
+    2 lines: 0 stumbles, 0 missed rhymes, 0 unknown words
+    """
+  expect_report(card, report, exit_code: 0)
+}
+
+test "a last word is chosen as before, for the rhyme or the beat" with scenarios {
+  card = """
+    @ 01010101 AA Last words
+    I read the card for all you need,
+    And send a card for you to read.
+    @ 01010 X
+    A wish to hope for.
+    """
+  report = """
+    -:1: Last words
+        2 A  I  read  the  card  for  all  you  need
+             1  1     0    1     1    1    1    1
+        3 A  And  send  a  card  for  you  to  read
+             0    1     0  1     1    1    1   1
+             say "read" as R IY1 D
+
+    -:4: untitled
+        5 -  A  wish  to  hope  for
+             0  1     1   1     0
+             say "for" as F ER0
+
+    3 lines: 0 stumbles, 0 missed rhymes, 0 unknown words
+    """
+  expect_report(card, report, exit_code: 0)
+}
+
+test "a small word's first way is the house's" with scenarios {
+  card = """
+    @ 01010101 AA The house first
+    I send this card to say to you,
+    With love for all, my wish is true.
+    """
+  report = """
+    -:1: The house first
+        2 A  I  send  this  card  to  say  to  you
+             1  1     1     1     0   1    0   1
+        3 A  With  love  for  all  my  wish  is  true
+             1     1     1    1    1   1     1   1
+
+    2 lines: 0 stumbles, 0 missed rhymes, 0 unknown words
+    """
+  expect_report(card, report, exit_code: 0, house: "to  T AH0\nfor  F AO1 R\nfor(2)  F ER0")
+}
+
+test "small words don't change a line's form" with scenarios {
+  card = """
+    @ (01|10)01 AA The same form
+    Joy to the day,
+    For all you say.
+    """
+  report = """
+    -:1: The same form
+        2 A  Joy  to  the  day
+             1    1   0    1
+             read as 1001
+        3 A  For  all  you  say
+             1    1    1    1
+             read as 0101
+
+    2 lines: 0 stumbles, 0 missed rhymes, 0 unknown words
+    """
+  expect_report(card, report, exit_code: 0)
+}
+
+test "faults and unknown words are still reported" with scenarios {
+  card = """
+    @ 01010101 AABB Faults
+    Wishing you joy for all the year,
+    With love to you this special day.
+    I send this card to Snugglebunny,
+    With love for you, my dear, today.
+    """
+  report = """
+    -:1: Faults
+        2 A  Wishing  you  joy  for  all  the  year
+             10       1    1    1    1    0    1
+             ^^
+             stumble: syllable 1 of "Wishing" is stressed, but falls on weak beat 1
+             stumble: syllable 2 of "Wishing" is unstressed, but falls on strong beat 2
+        3 A  With  love  to  you  this  special  day
+             1     1     1   1    1     10       1
+             missed rhyme: "day" (D EY1) lacks the rhyme IH R of "year" on line 2
+        4 B  I  send  this  card  to  Snugglebunny
+             1  1     1     1     1   ?
+             rhythm not checked: the line has an unknown word
+             rhyme not checked: it takes two lines that end in known words
+        5 B  With  love  for  you  my  dear  today
+             1     1     1    1    1   1     01
+             rhyme not checked: it takes two lines that end in known words
+
+    4 lines: 2 stumbles, 1 missed rhyme, 1 unknown word
+
+    ;;; Copy these to your house list, and add their sounds.
+    snugglebunny
+    """
+  expect_report(card, report, exit_code: 1)
+}
+
+test "a small word gets a note only to avoid a stumble, and carets follow what's said"
+    with scenarios {
+  card = """
+    @ 10101/010101/1100 X Strong beats
+    Happy and in love,
+    For you and for the day,
+    And you.
+    """
+  report = """
+    -:1: Strong beats
+        2 -  Happy  and  in  love
+             10     1    0   1
+             say "and" as AE1 N D
+        3 -  For  you  and  for  the  day
+             1    1    0    1    0    1
+        4 -  And  you
+             0    1
+             ^
+             stumble: strong beat 1 needs a syllable before "And"
+             stumble: strong beat 2 needs a syllable before "And"
+
+    3 lines: 2 stumbles, 0 missed rhymes, 0 unknown words
+    """
+  expect_report(card, report, exit_code: 1)
+}
