@@ -56,11 +56,13 @@ type Goal = nothing | unknown | rhyme(Target)
 
 spec fn way_in(said: [SaidWord]) -> [Pronunciation] { said.filter_map(word => word.pronunciation) }
 
-// A known word is said in one of its listed ways, and an unknown word isn't said at all.
+// A known word is said in one of its listed ways, and is marked as an alternate just when that
+// isn't its first. An unknown word isn't said at all.
 pub spec fn says(said: [SaidWord], found: [Word]) -> Bool {
   said.size == found.size and every at, word in found {
     said[at].text == word.text and match said[at].pronunciation {
       some(pronunciation) => word.entry.has(pronunciation)
+        and said[at].is_alternate == (word.entry.listed().first() != pronunciation)
       none => word.entry.listed().size == 0
     }
   }
@@ -86,6 +88,10 @@ spec fn LineReview.is_best(self, found: [Word]) -> Bool {
       if readings.is_way(other.words, found) { @is_as_good_as(other.words, form, found) }
     }
   }
+}
+
+spec fn LineReview.is_usual(self, found: [Word]) -> Bool {
+  if @form is some(form) { small_words.is_usual(way_in(@words), found, form) }
 }
 
 spec fn LineReview.last_word(self) -> Pronunciation? { @words.last()?.pronunciation }
@@ -121,6 +127,9 @@ pub fn review(verse: Verse, merged: Lexicon) -> List<LineReview> {
     found = words.look_up(line.text, merged)
     result[at].line == line and says(result[at].words, found) and result[at].is_best(found)
   }
+
+  // A small word before the last is said its first way, unless that would add a stumble.
+  claim every at, line in verse.lines { result[at].is_usual(words.look_up(line.text, merged)) }
 
   // Any two lines of a rhyme that end in known words are checked, and against the same ending.
   claim every a in 0..result.size {
@@ -238,12 +247,26 @@ fn Draft.last_word(self) -> LastWord {
 // are settled last, so that they don't change what else is chosen.
 fn Draft.review(self, goal: Goal) -> LineReview {
   claim result.line == @line and says(result.words, @words) and result.is_best(@words)
+  claim result.is_usual(@words)
   claim is_verdict(result.rhyme, result.words, result.form, goal)
 
   at = @candidates.find_where(each => goal is :rhyme(target) and each.keeps(target.end)) else 0
   reading = @candidates[at].reading
+  prove @candidates.map(each => each.reading)[at] == reading
+  prove if reading.form is not none { reading.is_of(@words, @line.pattern) }
   choices = small_words.usual_choices(reading, @words)
   reviewed = review_line(@line, @words, reading.form, choices, goal)
+  prove if reading.form is some(form) {
+    small_words.is_settled(
+      way_in(reviewed.words),
+      readings.way_of(reading.choices, @words),
+      @words,
+      form,
+    )
+  } by {
+    every_word_is_said(reviewed.words, readings.way_of(choices, @words))
+  }
+
   prove every form in @line.pattern.forms {
     every other: Way {
       if readings.is_way(other.words, @words) { reviewed.is_as_good_as(other.words, form, @words) }

@@ -1,10 +1,16 @@
 // Says small words, such as "to" and "read", the usual way, so that they need no note.
 import ./lexicon { Entry }
+import ./patterns { Form }
 import ./pronunciations { Pronunciation }
-import ./readings { Reading }
+import ./readings { Reading, Way, from_dictionary, stumbles_in, way_of }
+import ./rhythm
 import ./words { Word }
 
+part proofs/small_words
+
 fn has_one_syllable(pronunciation: Pronunciation) -> Bool {
+  claim result == (rhythm.syllables_of(pronunciation).size == 1)
+
   pronunciation.sounds.count(sound => sound.stress is not none) == 1
 }
 
@@ -16,11 +22,21 @@ fn is_small(entry: Entry) -> Bool {
 // would add a stumble, as an unstressed "and" can on a strong beat, the fewest that avoid it stay
 // as they were.
 pub fn usual_choices(reading: Reading, line: [Word]) -> List<Int> {
+  proved require if reading.form is some(form) { readings.is_costed(reading, line, form) }
+  claim if reading.form is none { result == reading.choices }
+  claim if reading.form is some(form) {
+    result.size == line.size
+      and readings.are_choices(result, line)
+      and is_settled(way_of(result, line), way_of(reading.choices, line), line, form)
+  }
+
   chosen = reading.choices
   form = reading.form else return chosen
   usual = List.filled_by(line.size, at => {
     if chosen[at] > 0 and at < line.size - 1 and is_small(line[at].entry) { 0 } else { chosen[at] }
   })
+
+  prove is_all_first(way_of(usual, line), way_of(chosen, line), line)
 
   if usual == chosen { return usual }
 
@@ -31,6 +47,14 @@ pub fn usual_choices(reading: Reading, line: [Word]) -> List<Int> {
     entry: line[at].entry.narrowed_to(usual[at], chosen[at]),
   })
 
-  picks = readings.fitted(narrowed, form)[0].choices
-  List.filled_by(line.size, at => if picks[at] == 0 { usual[at] } else { chosen[at] })
+  found = readings.fitted(narrowed, form)[0]
+  choices =
+    List.filled_by(line.size, at => if found.choices[at] == 0 { usual[at] } else { chosen[at] })
+  prove is_settled(way_of(choices, line), way_of(chosen, line), line, form) by {
+    prove is_narrowed(narrowed, line, way_of(usual, line), way_of(chosen, line))
+    search_settles(found, narrowed, line, way_of(usual, line), way_of(chosen, line), form)
+    prove way_of(choices, line) == way_of(found.choices, narrowed)
+  }
+
+  choices
 }

@@ -199,7 +199,7 @@ pub spec fn is_costed(reading: Reading, line: [Word], beats: [Beat]) -> Bool {
 }
 
 // No way that says the last word as the reading does is cheaper.
-spec fn is_best_ending_in(reading: Reading, choice: Int, line: [Word], beats: [Beat]) -> Bool {
+pub spec fn is_best_ending_in(reading: Reading, choice: Int, line: [Word], beats: [Beat]) -> Bool {
   line.size > 0
     and is_costed(reading, line, beats)
     and reading.choices[line.size - 1] == choice

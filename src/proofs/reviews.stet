@@ -37,9 +37,10 @@ proof fn choice_is_as_good(
     == (draft.candidates.find_where(each => goal is :rhyme(target) and each.keeps(target.end))
       else 0)
   require reviewed.line == draft.line and says(reviewed.words, draft.words)
-  require every at, word in draft.words {
-    draft.candidates[chosen].reading.choices.get(at) is some(choice)
-      and reviewed.words[at].pronunciation == word.entry.listed().get(choice)
+  require if reviewed.form is some(form) {
+    was = readings.way_of(draft.candidates[chosen].reading.choices, draft.words)
+    small_words.is_settled(way_in(reviewed.words), was, draft.words, form)
+      and reviewed.last_word() == was.last()
   }
 
   require is_verdict(reviewed.rhyme, reviewed.words, reviewed.form, goal)
@@ -55,7 +56,6 @@ proof fn choice_is_as_good(
   prove readings.are_best(found, line, draft.line.pattern)
   prove found[chosen] == reading
   prove reading.is_of(line, draft.line.pattern)
-  every_word_is_said(reviewed.words, readings.way_of(reading.choices, line))
 
   prove readings.covers(found, line, beats)
   rival = found.find_where(each => each.stands_for(other, beats, line)) else 0

@@ -1,0 +1,116 @@
+// Why a second search, on two ways to say each word, leaves no small word with a needless note.
+part of small_words
+
+pub spec fn is_small_before_last(line: [Word], at: Int) -> Bool {
+  0 <= at < line.size - 1
+    and every each in line[at].entry.listed() { rhythm.syllables_of(each).size == 1 }
+}
+
+// The other way is this one, except that some small words before the last are said their first way.
+pub spec fn goes_back(other: [Pronunciation], way: [Pronunciation], line: [Word]) -> Bool {
+  other.size == line.size and way.size == line.size and every at in 0..line.size {
+    other[at] == way[at]
+      or (is_small_before_last(line, at) and line[at].entry.listed().first() == other[at])
+  }
+}
+
+// No more of its small words could go back, alone or together, without adding a stumble.
+pub spec fn is_usual(way: [Pronunciation], line: [Word], form: Form) -> Bool {
+  every other: Way {
+    if goes_back(other.words, way, line) and other.words != way {
+      stumbles_in(other.words, form) > stumbles_in(way, form)
+    }
+  }
+}
+
+// Only small words have changed, at no cost in stumbles or to the house, and no more of them could.
+pub spec fn is_settled(
+  way: [Pronunciation],
+  was: [Pronunciation],
+  line: [Word],
+  form: Form,
+) -> Bool {
+  goes_back(way, was, line)
+    and stumbles_in(way, form) <= stumbles_in(was, form)
+    and from_dictionary(way, line) <= from_dictionary(was, line)
+    and is_usual(way, line, form)
+}
+
+spec fn is_narrowed(
+  narrowed: [Word],
+  line: [Word],
+  usual: [Pronunciation],
+  was: [Pronunciation],
+) -> Bool {
+  narrowed.size == line.size
+    and usual.size == line.size
+    and was.size == line.size
+    and every at in 0..line.size {
+      narrowed[at].entry.house == [usual[at]]
+        and narrowed[at].entry.dictionary == if was[at] == usual[at] { [] } else { [was[at]] }
+    }
+}
+
+spec fn is_all_first(usual: [Pronunciation], was: [Pronunciation], line: [Word]) -> Bool {
+  usual.size == line.size and was.size == line.size and every at in 0..line.size {
+    if is_small_before_last(line, at) {
+      line[at].entry.listed().first() == usual[at]
+    } else {
+      usual[at] == was[at]
+    }
+  }
+}
+
+proof fn house_gains(other: [Pronunciation], way: [Pronunciation], line: [Word]) {
+  require other.size == way.size and way.size <= line.size
+  require every at in 0..way.size {
+    if line[at].entry.house.has(way[at]) { line[at].entry.house.has(other[at]) }
+  }
+
+  claim from_dictionary(other, line) <= from_dictionary(way, line)
+  claim if from_dictionary(other, line) == from_dictionary(way, line) {
+    every at in 0..way.size {
+      line[at].entry.house.has(way[at]) == line[at].entry.house.has(other[at])
+    }
+  }
+
+  decreases way.size
+
+  if way.size > 0 {
+    house_gains(other[..way.size - 1], way[..way.size - 1], line)
+  }
+}
+
+proof fn search_settles(
+  found: Reading,
+  narrowed: [Word],
+  line: [Word],
+  usual: [Pronunciation],
+  was: [Pronunciation],
+  form: Form,
+) {
+  require is_all_first(usual, was, line) and is_narrowed(narrowed, line, usual, was)
+  require readings.is_best_ending_in(found, 0, narrowed, form)
+  claim is_settled(way_of(found.choices, narrowed), was, line, form)
+
+  way = way_of(found.choices, narrowed)
+  prove way.size == line.size
+  prove every at in 0..line.size { way[at] == usual[at] or way[at] == was[at] }
+  prove goes_back(way, was, line)
+  house_gains(way, was, line)
+
+  before = Way { words: was }
+  prove readings.is_way(before.words, narrowed)
+  prove stumbles_in(way, form) <= stumbles_in(before.words, form)
+
+  prove every other: Way {
+    if goes_back(other.words, way, line) and other.words != way {
+      stumbles_in(other.words, form) > stumbles_in(way, form)
+    }
+  } by {
+    prove every at in 0..line.size { other.words[at] == way[at] or other.words[at] == usual[at] }
+    prove readings.is_way(other.words, narrowed)
+    house_gains(other.words, way, narrowed)
+    prove from_dictionary(other.words, narrowed) < from_dictionary(way, narrowed)
+  }
+}
