@@ -91,7 +91,10 @@ spec fn LineReview.is_best(self, found: [Word]) -> Bool {
 }
 
 spec fn LineReview.is_usual(self, found: [Word]) -> Bool {
-  if @form is some(form) { small_words.is_usual(way_in(@words), found, form) }
+  if @form is some(form) {
+    small_words.is_usual(way_in(@words), found, form)
+      and small_words.only_adds_stress(way_in(@words), found)
+  }
 }
 
 spec fn LineReview.last_word(self) -> Pronunciation? { @words.last()?.pronunciation }
@@ -128,7 +131,8 @@ pub fn review(verse: Verse, merged: Lexicon) -> List<LineReview> {
     result[at].line == line and says(result[at].words, found) and result[at].is_best(found)
   }
 
-  // A small word before the last is said its first way, unless that would add a stumble.
+  // A small word before the last is said its first way, unless that would add a stumble. So it's
+  // never said another way for the sake of a weak beat.
   claim every at, line in verse.lines { result[at].is_usual(words.look_up(line.text, merged)) }
 
   // Any two lines of a rhyme that end in known words are checked, and against the same ending.
@@ -265,6 +269,14 @@ fn Draft.review(self, goal: Goal) -> LineReview {
     )
   } by {
     every_word_is_said(reviewed.words, readings.way_of(choices, @words))
+  }
+
+  prove if reading.form is not none {
+    small_words.only_adds_stress(way_in(reviewed.words), @words)
+  } by {
+    if reading.form is some(form) {
+      small_words.usual_only_adds_stress(way_in(reviewed.words), @words, form)
+    }
   }
 
   prove every form in @line.pattern.forms {

@@ -133,3 +133,24 @@ pub spec fn pays_for(cell: Cell, end: Int, before: [Cell], word: Said, beats: [B
     and cell.cost.from_dictionary
       == before[cell.first_beat].cost.from_dictionary + word.from_dictionary
 }
+
+// A line can't stumble more for having syllables that suit more beats.
+pub proof fn easier_stumbles_less(easier: [Syllable], line: [Syllable], beats: [Beat]) {
+  require easier.size == line.size
+  require every at in 0..line.size { is_as_easy(easier[at], line[at]) }
+  claim fewest_stumbles(easier, beats) <= fewest_stumbles(line, beats)
+  decreases line.size + beats.size
+
+  if line.size > 0 and beats.size > 0 {
+    last = line.size - 1
+    easier_stumbles_less(easier[..last], line[..last], beats)
+    easier_stumbles_less(easier[..last], line[..last], beats[..beats.size - 1])
+    easier_stumbles_less(easier, line, beats[..beats.size - 1])
+  }
+}
+
+pub spec fn is_as_easy(easier: Syllable, other: Syllable) -> Bool {
+  every beat: Beat {
+    if suits(other, beat) { suits(easier, beat) }
+  }
+}

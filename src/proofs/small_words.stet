@@ -114,3 +114,56 @@ proof fn search_settles(
     prove from_dictionary(other.words, narrowed) < from_dictionary(way, narrowed)
   }
 }
+
+spec fn is_unstressed(word: Pronunciation) -> Bool {
+  every syllable in rhythm.syllables_of(word) { syllable.stress == :unstressed }
+}
+
+// A small word before the last is only ever said another way to gain a stress that its first way
+// lacks, which is no help on a weak beat.
+pub spec fn only_adds_stress(way: [Pronunciation], line: [Word]) -> Bool {
+  every at, said in way {
+    if is_small_before_last(line, at)
+        and line[at].entry.listed().first() is some(first)
+        and said != first {
+      is_unstressed(first) and not is_unstressed(said)
+    }
+  }
+}
+
+proof fn first_way_is_as_good(way: [Pronunciation], at: Int, first: Pronunciation, form: Form) {
+  require 0 <= at < way.size
+  require rhythm.syllables_of(first).size == 1 and rhythm.syllables_of(way[at]).size == 1
+  require not is_unstressed(first) or is_unstressed(way[at])
+  claim stumbles_in(way[..at] + [first] + way[at + 1..], form) <= stumbles_in(way, form)
+
+  before = way[..at].flat_map(each => rhythm.syllables_of(each))
+  after = way[at + 1..].flat_map(each => rhythm.syllables_of(each))
+  prove rhythm.is_as_easy(rhythm.syllables_of(first)[0], rhythm.syllables_of(way[at])[0])
+  prove way == way[..at] + [way[at]] + way[at + 1..]
+  rhythm.easier_stumbles_less(
+    before + rhythm.syllables_of(first) + after,
+    before + rhythm.syllables_of(way[at]) + after,
+    form,
+  )
+}
+
+pub proof fn usual_only_adds_stress(way: [Pronunciation], line: [Word], form: Form) {
+  require readings.is_way(way, line) and is_usual(way, line, form)
+  claim only_adds_stress(way, line)
+
+  prove every at, said in way {
+    if is_small_before_last(line, at)
+        and line[at].entry.listed().first() is some(first)
+        and said != first {
+      is_unstressed(first) and not is_unstressed(said)
+    }
+  } by {
+    first = line[at].entry.listed()[0]
+    other = Way { words: way[..at] + [first] + way[at + 1..] }
+    prove goes_back(other.words, way, line) and other.words[at] != way[at]
+    if not is_unstressed(first) or is_unstressed(said) {
+      first_way_is_as_good(way, at, first, form)
+    }
+  }
+}
