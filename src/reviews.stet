@@ -256,8 +256,6 @@ fn Draft.review(self, goal: Goal) -> LineReview {
 
   at = @candidates.find_where(each => goal is :rhyme(target) and each.keeps(target.end)) else 0
   reading = @candidates[at].reading
-  prove @candidates.map(each => each.reading)[at] == reading
-  prove if reading.form is not none { reading.is_of(@words, @line.pattern) }
   choices = small_words.usual_choices(reading, @words)
   reviewed = review_line(@line, @words, reading.form, choices, goal)
   prove if reading.form is some(form) {

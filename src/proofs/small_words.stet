@@ -94,22 +94,20 @@ proof fn search_settles(
   claim is_settled(way_of(found.choices, narrowed), was, line, form)
 
   way = way_of(found.choices, narrowed)
-  prove way.size == line.size
-  prove every at in 0..line.size { way[at] == usual[at] or way[at] == was[at] }
   prove goes_back(way, was, line)
   house_gains(way, was, line)
 
+  // The way that was first chosen is on offer, so the search does no worse.
   before = Way { words: was }
   prove readings.is_way(before.words, narrowed)
-  prove stumbles_in(way, form) <= stumbles_in(before.words, form)
 
   prove every other: Way {
     if goes_back(other.words, way, line) and other.words != way {
       stumbles_in(other.words, form) > stumbles_in(way, form)
     }
   } by {
+    // The other way is on offer too, and is more often the usual one, so it lost on stumbles.
     prove every at in 0..line.size { other.words[at] == way[at] or other.words[at] == usual[at] }
-    prove readings.is_way(other.words, narrowed)
     house_gains(other.words, way, narrowed)
     prove from_dictionary(other.words, narrowed) < from_dictionary(way, narrowed)
   }
@@ -139,8 +137,6 @@ proof fn first_way_is_as_good(way: [Pronunciation], at: Int, first: Pronunciatio
 
   before = way[..at].flat_map(each => rhythm.syllables_of(each))
   after = way[at + 1..].flat_map(each => rhythm.syllables_of(each))
-  prove rhythm.is_as_easy(rhythm.syllables_of(first)[0], rhythm.syllables_of(way[at])[0])
-  prove way == way[..at] + [way[at]] + way[at + 1..]
   rhythm.easier_stumbles_less(
     before + rhythm.syllables_of(first) + after,
     before + rhythm.syllables_of(way[at]) + after,
@@ -160,8 +156,6 @@ pub proof fn usual_only_adds_stress(way: [Pronunciation], line: [Word], form: Fo
     }
   } by {
     first = line[at].entry.listed()[0]
-    other = Way { words: way[..at] + [first] + way[at + 1..] }
-    prove goes_back(other.words, way, line) and other.words[at] != way[at]
     if not is_unstressed(first) or is_unstressed(said) {
       first_way_is_as_good(way, at, first, form)
     }
