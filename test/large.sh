@@ -39,3 +39,12 @@ awk 'BEGIN {
   for (n = 0; n < 400; n++) print "w1 w10 w2 w" (n * 10 + 1)
 }' | "$PROGRAM" check -d dictionary > report
 test "$(grep -c 'read as 01010101$' report)" -eq 400
+
+# Of this line's 1,000 small words, each "to" goes back to its first way, and no "and" can.
+printf 'to  T UW1\nto(1)  T AH0\nand  AH0 N D\nand(1)  AE1 N D\n' > small
+awk 'BEGIN {
+  printf "@ "; for (n = 0; n < 500; n++) printf "01"; print " X"
+  for (n = 0; n < 500; n++) printf "to and "; print ""
+}' | "$PROGRAM" check -d small > report
+test "$(grep -c 'say ' report)" -eq 500
+test "$(grep -c 'say "and" as AE1 N D$' report)" -eq 500
