@@ -2,9 +2,9 @@
 
 ## Open questions about the spec
 - Should a small word be said its first way even where that adds a stumble? With `AND  AH0 N D`
-  listed first, "Happy and bright" would stumble under `1011`, though it fits with `AE1 N D`. The
-  ticket on small words makes no exception, but rule 5 forbids that stumble, and the ticket doesn't
-  name it. So for now rule 5 wins, and such a word keeps its stressed way and its `say` note.
+  listed first, "Happy and with love" would stumble under `10101`, though it fits with `AE1 N D`.
+  The ticket on small words makes no exception, but rule 5 forbids that stumble, and the ticket
+  doesn't name it. So for now rule 5 wins, and such a word keeps its stressed way and its note.
 
 ## Rules that must always hold
 1. A word that's in neither list is never given a syllable count. Its line's rhythm isn't judged,
@@ -62,9 +62,9 @@
 - A line's form, its rhyme and its words are chosen with every pronunciation of its small words on
   offer. Only then do those before the last word go back to their first ways, and nothing else is
   chosen again. So a line isn't given another form to save a `say` note.
-- If they can't all go back without adding a stumble, as many as possible do, and the rest stay as
-  they were chosen. A tie goes to fewer extra or missing syllables, then to fewer read against their
-  stress.
+- If a line's small words can't all go back without adding a stumble, as many as possible do, and
+  the rest stay as they were chosen. A tie goes to fewer extra or missing syllables, then to fewer
+  read against their stress.
 - In a line with an unknown word, the other words take their first pronunciations. A known last word
   is still chosen for the rhyme, and checked.
 - Only a line's last word rhymes, and a word rhymes with itself.
