@@ -84,3 +84,76 @@ README.md's three limits behave as it says, and the owner has already accepted t
   file, a full disk, and the program piped into itself. Nothing panicked.
 - Size: a 135,000-word dictionary with 20,000 lines took 0.5 s. A pattern with 1,000 forms took 6 ms
   for each nine-word line. One verse of 200,000 lines took 8 s and 1.8 GB.
+
+## 2027-01-08, at a55715f
+
+A second look at the same code, where the review above didn't go. Two more bugs, both of which lose
+a listed word's marks. None was found in tie-breaks, carets, the command line or speed. Each verse
+below was given to `check -d dictionary -H house`.
+
+### Bugs, worst first
+
+**5. A house entry that's all marks, or ends in two, is accepted but never used.** The dictionary
+has `DEAR  D IH1 R`, `WE  W IY1`, `LOVE  L AH1 V` and `YOU  Y UW1`. The house gives the blank for a
+name one syllable, with `____  N EY1 M`.
+
+    @ 0101 X
+    Dear ____, we love you
+
+- Right: five syllables, one stumble and exit 1. House entries take priority, `merge` prints this
+  one, and NOTES.md says that marks are kept if the word is listed with them.
+- Seen: `Dear  we  love  you` passes with exit 0. Under `10101`, which it fits, it gets a stumble.
+- Likewise, with `Yahoo!!  Y AA0 HH UW1` in the house list and the dictionary of bug 2,
+  `Yahoo!! we say` gets the dictionary's `10` and two false stumbles under `0101`. With one `!` in
+  both places, it passes.
+
+**6. An ellipsis that's typed as dots takes an abbreviation's full stop.** The dictionary has
+`DEAR  D IH1 R` and `DR  D R AY1 V`. The house has `Dr.  D AA1 K T ER0`.
+
+    @ 010 X
+    Dear Dr....
+
+- Right: `1  10` and no stumble, as `Dear Dr.…` and `Dear Dr. ...` get. NOTES.md says that a full
+  stop is kept if the house lists the word with it.
+- Seen: `Dr` is said as "drive", with a false stumble and exit 1. It's the same with three dots.
+- Unlike bug 2, this needs no word after the ellipsis, and it hits the dictionary's entries too.
+  With `A.M.  EY2 EH1 M` listed, `at ten a.m....` has the unknown word `a.m`, and isn't checked.
+
+### For the owner to decide
+
+These follow the rules as they're written, but could hurt. Each was seen.
+
+7. **Should a blank for a name be an unknown word?** With no entry for it, the `____` in bug 5 is
+   dropped as punctuation, and so are `***` and `???`. That's in effect a guess of no syllables, and
+   the line passes with exit 0. At a line's end, the word before the blank is rhymed instead.
+8. **Should a comment be able to follow a line of verse?** `love you ;;; too short` passes under
+   `0101` with exit 0, since "too short" is counted. A typed smiley is read out too, so `you :D`
+   passes as a rhyme for "love me" if the letter D is listed.
+9. **Should `XYXY` be refused?** It's accepted for its Ys, and its first and third lines go
+   unchecked. Only the `-` in their margins shows it.
+10. **Should an entry with a mark hide the plain word's pronunciations?** This goes further than
+    question 2, where "Sun." can still be said as "sun". With `Live!  L AY1 V` in the house list,
+    "we live!" misses its rhyme with "we give". And the dictionary's `LOUIS'  L UW1 IH0 S` hides the
+    house's `Louis  L UW1 IY0` in `‘Dear Louis’`, though not in `“Dear Louis”`.
+11. **Should a listed word be found inside a longer hyphenated one?** With the house entry for
+    "bless-ed" that README.md advises, "thrice-bless-ed" is still read as "thrice bless Ed".
+12. **Should a word with two main stresses be able to give one up?** With only
+    `OUTSIDE  AW1 T S AY1 D` listed, "we go outside" stumbles under `0101`. Such a word can't fit
+    any pattern that alternates.
+
+### What was tried
+
+- 40,000 random lines, over 200 pairs of word lists, with unknown words, words with no vowel and
+  patterns that take turns. A new brute-force model agreed with NOTES.md's tie-breaks for
+  pronunciations, forms and a rhyme's ending, as chosen before small words go back. It allowed any
+  winner where two endings tied on the same first line. Carets stood under the syllables named.
+- The same lines against a build from before the ticket on small words, b6caaa0. Forms, rhymes,
+  totals, other words' notes and lines with an unknown word were unchanged. Verses with no small
+  word got the same report byte for byte, and 40,000 such lines took about 0.5 s in both builds.
+- The command line: options on either side of the command, empty and stray arguments, file names
+  that aren't UTF-8, pipes as word lists, 2,000 house lists, and closed input and output.
+- Merging `merge`'s own output, for 3,746 odd spellings. Only those with `ŉ`, U+1FEF or U+1FFD ever
+  changed.
+- Latin-1, a line separator in a comment, and columns with wide or combining characters, by hand.
+- Size: a line of 100,000 words, 200,000 unknown words, runs of 400,000 marks and a scheme of 50,000
+  letters each took under a second. 3,000 couplets, each with its own 512 forms, took 4 s.
