@@ -1,0 +1,55 @@
+// Runs the real main on verses whose words have marks in or around them.
+import server/scenarios { CommandResult, run_command, write_file }
+import ./main
+
+const dictionary = """
+  DAY  D EY1
+  DEAR  D IH1 R
+  FRIEND  F R EH1 N D
+  HE  HH IY1
+  LOVE  L AH1 V
+  ME  M IY1
+  MOM  M AA1 M
+  MOM'S  M AA1 M Z
+  NAME  N EY1 M
+  O  OW1
+  S  EH1 S
+  SAY  S EY1
+  W  D AH1 B AH0 L Y UW0
+  WE  W IY1
+  WHAM  W AE1 M
+  YAHOO  Y AA1 HH UW0
+  YOU  Y UW1
+  """
+
+fn expect_report(card: Str, report: Str, exit_code: u8, house: Str = "") {
+  scenarios.run(main.main, autostart: false, files: [("cmu", dictionary)], () => {
+    write_file("house", house)
+    expect run_command("check -d cmu -H house", input: card)
+      == CommandResult { exit_code, stdout: "{report}\n" }
+  })
+}
+
+test "a full-width symbol is a word" with scenarios {
+  card = """
+    @ 101 X Wide symbols
+    you ＆ me
+    you ％ me
+    """
+
+  report = """
+    -:1: Wide symbols
+        2 -  you  ＆  me
+             1    0   1
+        3 -  you  ％  me
+             1    ?   1
+             rhythm not checked: the line has an unknown word
+
+    2 lines: 0 stumbles, 0 missed rhymes, 1 unknown word
+
+    ;;; Copy these to your house list, and add their sounds.
+    ％
+    """
+
+  expect_report(card, report, 1, house: "＆  AH0 N D")
+}
