@@ -1,11 +1,14 @@
 import ./word_lists
 
-// Returns the line's words, with a question mark before each that's unknown.
-fn split(line: Str) -> Text {
+// Returns the line's words, with a question mark before each that's unknown. The house lists the
+// words in `house`.
+fn split(line: Str, house: Str = "") -> Text {
   var merged = Lexicon.new()
   for word in "love you you're 'tis lovin' in in. a.m. x-ray café".words() {
     merged.merge(word_lists.parse("{word} AH1"), :dictionary)
   }
+
+  for word in house.words() { merged.merge(word_lists.parse("{word} OW1"), :house) }
 
   look_up(line, merged)
     .map(word => "{if word.entry.is_unknown() { "?" } else { "" }}{word.text}")
@@ -81,4 +84,13 @@ test "a house entry comes first wherever a verse has its spelling" {
   merged.merge(word_lists.parse("{word} OW1"), :house)
   found = look_up("{setting.before}{word}{setting.after}", merged).filter(each => each.text != "so")
   expect found.map(each => each.entry.alternates()[0].text()) == ["OW1"]
+}
+
+test "a symbol is a word in every width, and is unknown until it's listed as it was typed" {
+  for code in 0x80..0x2_0000 {
+    char = Char.of(u32(code)) else continue
+    if unicode.nfkc("{char}") is not ("&" | "%" | "#" | "@") { continue }
+    expect split("love {char}, you", house: "& % # @") == "love ?{char} you"
+    expect split("love {char}, you", house: "{char}") == "love {char} you"
+  }
 }
