@@ -50,7 +50,8 @@
   other mark is part of the word, so "friend(s)" is unknown until it's listed.
 - A hyphenated word that isn't listed is read as its parts. No other word is worked out from
   another, not even a plural.
-- Numbers, emoji and symbols such as `&` are words, and are unknown until they're listed.
+- Numbers, emoji and symbols such as `&` are words, and are unknown until they're listed. So are the
+  full-width and small forms of `&`, `%`, `#` and `@`, each of which needs its own entry.
 - Blank lines don't end a verse. Its number of lines has to be a multiple of its scheme's length,
   and of its number of patterns.
 - Toward a pattern's 1,000 forms, `(0)` counts as two alternatives, and so does `(0|0)`.

@@ -137,6 +137,7 @@ fn separates_words(mark: Char) -> Bool {
 // Digits and symbols are read aloud. To drop one would be to guess that it has no syllables.
 fn is_silent(char: Char) -> Bool {
   if char is '\'' | '.' | '-' | '&' | '%' | '#' | '@' | '§' { return false }
+  if char is '＆' | '％' | '＃' | '＠' | '﹠' | '﹪' | '﹟' | '﹫' { return false }
   char.is_space() or unicode.category(char).label.starts_with("P")
 }
 
