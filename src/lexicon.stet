@@ -1,5 +1,6 @@
 // The merged word list.
 import ./pronunciations { Pronunciation }
+import ./spelling { Shape }
 
 pub type Source = house | dictionary
 
@@ -82,12 +83,14 @@ pub fn Entry.add_all(edit self, other: Entry) {
 pub data Record { key: Text, pronunciation: Pronunciation }
 
 // The keys come from `spelling.key`.
-pub type Lexicon { entries: Map<Text, Entry> }
+pub type Lexicon { entries: Map<Text, Entry>, pub readonly shapes: List<Shape> }
+  // A search for listed words need only try spellings of these shapes.
+  claim every key, _ in @entries { @shapes.has(spelling.shape(key)) }
 
 pub fn Lexicon.new() -> Lexicon {
   claim every key: Text { result.entry(key).is_unknown() }
 
-  Lexicon { entries: Map() }
+  Lexicon { entries: Map(), shapes: [] }
 }
 
 pub fn Lexicon.entry(self, key: Str) -> Entry {
@@ -121,6 +124,7 @@ pub fn Lexicon.add(edit self, key: Str, take pronunciation: Pronunciation, sourc
 
   claim every other: Text { other == key or @entry(other) == (old self).entry(other) }
 
+  @shapes.push_unique(spelling.shape(key))
   @entries.get_or_insert(key, Entry.new()).add(pronunciation, source)
 }
 

@@ -1,7 +1,7 @@
 // Splits a line of verse into words, and looks them up.
 import unicode
 import ./lexicon { Entry, Lexicon }
-import ./spelling
+import ./spelling { is_mark }
 
 pub data Word { text: Text, entry: Entry }
 
@@ -102,8 +102,6 @@ fn listed_with_marks(field: Str, merged: Lexicon) -> Text? {
     .first_where(form => form.chars.any(char => is_silent(char)) and is_known(form, merged))
 }
 
-fn is_mark(char: Char) -> Bool { is_silent(char) or char is '\'' | '.' | '-' }
-
 fn blank_out(field: Str) -> Text {
   chars = field.replace("--", " ").replace("..", " ").char_list()
   var text = "", at = 0
@@ -134,12 +132,7 @@ fn separates_words(mark: Char) -> Bool {
   mark.is_space() or mark is ',' | '/' | '…' or unicode.category(mark).label == "Pd"
 }
 
-// Digits and symbols are read aloud. To drop one would be to guess that it has no syllables.
-fn is_silent(char: Char) -> Bool {
-  if char is '\'' | '.' | '-' | '&' | '%' | '#' | '@' | '§' { return false }
-  if char is '＆' | '％' | '＃' | '＠' | '﹠' | '﹪' | '﹟' | '﹫' { return false }
-  char.is_space() or unicode.category(char).label.starts_with("P")
-}
+fn is_silent(char: Char) -> Bool { is_mark(char) and char is not ('\'' | '.' | '-') }
 
 // Returns none if the token is only punctuation.
 fn look_up_token(token: Str, merged: Lexicon) -> Word? {
