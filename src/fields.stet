@@ -1,0 +1,236 @@
+// A field is what stands between two spaces in a line of verse. This works out where its words can
+// begin and end, whatever the word lists hold.
+import unicode
+import ./spelling { Shape, is_mark }
+
+pub data Span { start: Int, end: Int }
+
+pub fn Span.size(self) -> Int { @end - @start }
+
+spec fn covers(spans: [Span], at: Int) -> Bool {
+  any span in spans { span.start <= at < span.end }
+}
+
+// The character is one that's read aloud.
+pub spec fn is_spoken(chars: [Char], at: Int) -> Bool { not is_mark(chars[at]) }
+
+spec fn covers_all_spoken(spans: [Span], chars: [Char]) -> Bool {
+  every at in 0..chars.size { covers(spans, at) or not is_spoken(chars, at) }
+}
+
+type Role =
+  | letter     // or a digit, or an accent
+  | symbol     // such as "&" or an emoji
+  | separator  // a dash, an ellipsis, a comma or a slash
+  | hyphen
+  | mark  // any other
+
+pub type Field {
+  pub readonly chars: List<Char>,
+  roles: List<Role>,
+  // The words that the field has if none is listed, without their outer marks. A listed word may
+  // take in several stems, but never part of one.
+  stems: List<Span>,
+}
+  claim covers_all_spoken(@stems, @chars)
+
+pub fn Field.new(take chars: List<Char>) -> Field {
+  claim result.chars == chars
+
+  roles = List.filled_by(chars.size, at => role_of(chars, at))
+  stems = stems_of(chars, roles)
+  Field { chars, roles, stems }
+}
+
+pub fn Field.text(self, span: Span) -> Text { Text.from_chars(@chars[span.start..span.end]) }
+
+fn role_of(chars: [Char], at: Int) -> Role {
+  char = chars[at]
+  if not unicode.is_punctuation_or_symbol(char) { return :letter }
+  if not is_mark(char) { return :symbol }
+
+  match char {
+    '.' | '-' if is_repeat(chars, at) or is_repeat(chars, at + 1) => :separator
+    '-' => :hyphen
+    ',' | '/' if is_inside_number(chars, at) => :mark
+    ',' | '/' | '…' => :separator
+    else => if unicode.category(char) == :dash_punctuation { :separator } else { :mark }
+  }
+}
+
+fn is_repeat(chars: [Char], at: Int) -> Bool { 0 < at < chars.size and chars[at - 1] == chars[at] }
+
+fn is_inside_number(chars: [Char], at: Int) -> Bool {
+  0 < at < chars.size - 1 and chars[at - 1].is_digit() and chars[at + 1].is_digit()
+}
+
+fn stems_of(chars: [Char], roles: [Role]) -> List<Span> {
+  claim every at, role in roles { covers(result, at) or role is :separator | :hyphen | :mark }
+
+  var stems = List<Span>()
+  for at, role in roles {
+    invariant every stem in stems { stem.end <= at }
+    invariant every done in 0..at {
+      covers(stems, done) or roles[done] is :separator | :hyphen | :mark
+    }
+
+    if role is :letter | :symbol {
+      add_merging(edit stems, Span { start: reach(chars, roles, at), end: at + 1 })
+    }
+  }
+
+  stems
+}
+
+// The span absorbs those at the end of the list that it overlaps.
+fn add_merging(edit spans: List<Span>, span: Span) {
+  proved require every each in spans { each.end <= span.end }
+  claim every each in spans { each.end <= span.end }
+  claim every at: Int {
+    if covers(old spans, at) or span.start <= at < span.end { covers(spans, at) }
+  }
+
+  var start = span.start
+  while spans.last() is some(last) and last.end > start {
+    invariant every each in spans { each.end <= span.end }
+    invariant start <= span.start
+    invariant every at: Int {
+      if covers(old spans, at) { covers(spans, at) or start <= at < span.end }
+    }
+
+    start = min(start, last.start)
+    _ = spans.pop()
+  }
+
+  spans.push(Span { start, end: span.end })
+}
+
+// Returns how far back this letter or symbol is bound to what's before it.
+fn reach(chars: [Char], roles: [Role], at: Int) -> Int {
+  gap = run_start(roles, at, role => role == :mark)
+  if gap == 0 or roles[gap - 1] is :separator | :hyphen { return at }
+
+  marks = chars[gap..at]
+  is_inner =
+    roles[gap - 1] == :letter and roles[at] == :letter and not marks.any(mark => is_joiner(mark))
+  if is_inner or marks.all(mark => is_joiner(mark)) { gap - 1 } else { at }
+}
+
+// Returns where the run of such items that ends at `end` begins.
+fn run_start<T>(items: [T], end: Int, is_in_run: fn(T) -> Bool) -> Int {
+  if items[..end].find_last_where(item => not is_in_run(item)) is some(at) { at + 1 } else { 0 }
+}
+
+// These are often part of a word, as in "'tis", "a.m." and "mother-in-law".
+fn is_joiner(char: Char) -> Bool { char is '\'' | '.' | '-' }
+
+// Returns the places where a listed word of one of these shapes could stand.
+pub fn Field.places(self, shapes: [Shape]) -> List<Span> {
+  edges = @piece_edges()
+  var found = List<Span>()
+  for first, start in edges {
+    for shape in shapes {
+      span = Span { start, end: edges.get(first + shape.pieces) else continue }
+      if not shape.is_all_marks and @can_be_word(span) { found.push(span) }
+    }
+  }
+
+  found
+}
+
+fn Field.piece_edges(self) -> List<Int> {
+  var edges: List<Int> = [0]
+  for at in 1..@chars.size {
+    if is_mark(@chars[at - 1]) or is_mark(@chars[at]) { edges.push(at) }
+  }
+
+  edges.push(@chars.size)
+  edges
+}
+
+fn Field.can_be_word(self, span: Span) -> Bool {
+  (first, end) = @stem_range(span)
+  if first == end { return false }
+  if not (0 <= @stems[first].start - span.start <= 1) { return false }
+  if not (0 <= span.end - @stems[end - 1].end <= 1) { return false }
+  if not @has_other_mark(span) and @breaks_into_run(span) { return false }
+
+  chars = @chars[span.start..span.end]
+  is_plain = [chars[0], chars[chars.size - 1]].all(char => is_joiner(char) or not is_mark(char))
+    and List.filled_by(end - first - 1, at => first + at + 1).all(stem => @is_hyphenated(stem))
+  if not is_plain and end - first < @stems.size { return false }
+
+  // A hyphenated word is listed whole, or else read a part at a time without its hyphens.
+  not (@is_hyphenated(first) or @is_hyphenated(end)) or (end - first == 1 and not chars.has('-'))
+}
+
+// Returns the first stem that the span overlaps, and the first after those.
+fn Field.stem_range(self, span: Span) -> (Int, Int) {
+  (
+    @stems.partition_point(stem => stem.end <= span.start),
+    @stems.partition_point(stem => stem.start < span.end),
+  )
+}
+
+pub fn Field.stem_count(self, span: Span) -> Int {
+  (first, end) = @stem_range(span)
+  end - first
+}
+
+// Whether the span has a mark that isn't a joiner.
+pub fn Field.has_other_mark(self, span: Span) -> Bool {
+  @chars[span.start..span.end].any(char => is_mark(char) and not is_joiner(char))
+}
+
+// Whether the span takes a lone full stop from an ellipsis, or a lone hyphen from a dash. They pair
+// off, so the word after them may have one that's left over.
+fn Field.breaks_into_run(self, span: Span) -> Bool {
+  (first, last) = (@chars[span.start], @chars[span.end - 1])
+  if first is '.' | '-' and not is_repeat(@chars, span.start + 1) {
+    if (span.start - run_start(@chars, span.start, char => char == first)) % 2 == 1 { return true }
+  }
+
+  last is '.' | '-' and not is_repeat(@chars, span.end - 1) and is_repeat(@chars, span.end)
+}
+
+// Whether a hyphen joins this stem to the one before it.
+fn Field.is_hyphenated(self, stem: Int) -> Bool {
+  if stem == 0 or stem == @stems.size { return false }
+  (start, end) = (@stems[stem - 1].end, @stems[stem].start)
+  @roles[start..end].has(:hyphen)
+    and not @roles[start..end].has(:separator)
+    and @chars[start..end].all(char => is_joiner(char))
+}
+
+// Returns the field's words in order. They're the listed spans, apart from any that overlaps one
+// that's ahead of it in the list, and the stems that those leave.
+pub fn Field.words(self, listed: [Span]) -> List<Span> {
+  claim covers_all_spoken(result, @chars)
+
+  var found = List<Span>(), is_taken = List.filled(@chars.size, false)
+  for span in listed {
+    invariant every at in 0..is_taken.size {
+      if is_taken[at] { covers(found, at) }
+    }
+
+    if not is_taken[span.start..span.end].has(true) {
+      is_taken[span.start..span.end].fill(true)
+      found.push(span)
+    }
+  }
+
+  for done, stem in @stems {
+    invariant every at in 0..is_taken.size {
+      if is_taken[at] { covers(found, at) }
+    }
+
+    invariant every at: Int {
+      if covers(@stems[..done], at) { covers(found, at) }
+    }
+
+    if is_taken[stem.start..stem.end].has(false) { found.push(stem) }
+  }
+
+  found.sort_by(span => span.start)
+  found
+}
