@@ -53,3 +53,35 @@ test "a full-width symbol is a word" with scenarios {
 
   expect_report(card, report, 1, house: "＆  AH0 N D")
 }
+
+test "a blank for a name is an unknown word" with scenarios {
+  card = """
+    @ 0101 X Blanks
+    Dear ____, we love you
+    We love you, ___!
+    We _love_ you, __dear__
+    *** We love you, dear ***
+    """
+
+  report = """
+    -:1: Blanks
+        2 -  Dear  ____  we  love  you
+             1     ?     1   1     1
+             rhythm not checked: the line has an unknown word
+        3 -  We  love  you  ___
+             1   1     1    ?
+             rhythm not checked: the line has an unknown word
+        4 -  We  love  you  dear
+             1   1     1    1
+        5 -  We  love  you  dear
+             1   1     1    1
+
+    4 lines: 0 stumbles, 0 missed rhymes, 2 unknown words
+
+    ;;; Copy these to your house list, and add their sounds.
+    ____
+    ___
+    """
+
+  expect_report(card, report, 1)
+}
