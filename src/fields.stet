@@ -11,8 +11,25 @@ spec fn covers(spans: [Span], at: Int) -> Bool {
   any span in spans { span.start <= at < span.end }
 }
 
-// The character is one that's read aloud.
-pub spec fn is_spoken(chars: [Char], at: Int) -> Bool { not is_mark(chars[at]) }
+// Three or more underscores that touch no letter or digit.
+spec fn is_name_blank(chars: [Char], span: Span) -> Bool {
+  0 <= span.start
+    and span.start + 3 <= span.end <= chars.size
+    and every at in span.start..span.end { chars[at] == '_' }
+    and bounds_blank(chars.get(span.start - 1))
+    and bounds_blank(chars.get(span.end))
+}
+
+spec fn bounds_blank(neighbor: Char?) -> Bool {
+  char = neighbor else return true
+  char != '_' and unicode.is_punctuation_or_symbol(char)
+}
+
+// The character is one that's read aloud, or that stands for a name.
+pub spec fn is_spoken(chars: [Char], at: Int) -> Bool {
+  not is_mark(chars[at])
+    or any span: Span { span.start <= at < span.end and is_name_blank(chars, span) }
+}
 
 spec fn covers_all_spoken(spans: [Span], chars: [Char]) -> Bool {
   every at in 0..chars.size { covers(spans, at) or not is_spoken(chars, at) }

@@ -94,3 +94,26 @@ test "a symbol is a word in every width, and is unknown until it's listed as it 
     expect split("love {char}, you", house: "{char}") == "love {char} you"
   }
 }
+
+const separators: List<Text> = ["—", "–", "--", "---", "…", "...", ",", "/"]
+const other_marks: List<Text> = ["!", "?", ":", "*", "(", ")", "]", "“", "”", "\"", "'", "."]
+
+test "three or more underscores are a word, whatever marks are around them" {
+  blank = "_".repeat(each(3, 4, 40))
+  for before in other_marks + separators + ["", "-"] {
+    for after in other_marks + separators + ["", "-"] {
+      expect split("love {before}{blank}{after} you") == "love ?{blank} you"
+    }
+  }
+
+  for mark in separators + ["-"] {
+    expect split("love{mark}{blank}{mark}{blank}{mark}you") == "love ?{blank} ?{blank} you"
+  }
+
+  expect split("love:{blank} {blank}&{blank} {blank}❤")
+    == "love ?{blank} ?{blank} ?& ?{blank} ?{blank}❤"
+}
+
+test "underscores are punctuation if they're few, or touch a letter or a digit" {
+  expect split("_ __ __love__ ___you___ 5____ _*_*_ ***") == "love you ?5"
+}
