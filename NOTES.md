@@ -27,6 +27,7 @@
 12. The stresses that I'm shown are those that the line was judged by, and a word that's said any
     way but its first has a `say` note.
 13. The rule for small words changes nothing in a verse that has none, and doesn't slow it.
+14. A name blank, or a symbol that's read aloud, is never dropped.
 
 ## Other rules that a user would notice
 - The first bad line in any file stops the command, with its file and number, and nothing is printed.
@@ -52,6 +53,8 @@
   another, not even a plural.
 - Numbers, emoji and symbols such as `&` are words, and are unknown until they're listed. So are the
   full-width and small forms of `&`, `%`, `#` and `@`, each of which needs its own entry.
+- Three or more underscores that touch no letter or digit are a name blank, and each length is a
+  different word. It stands apart from a symbol that it touches, as in `____&____`, but not an emoji.
 - Blank lines don't end a verse. Its number of lines has to be a multiple of its scheme's length,
   and of its number of patterns.
 - Toward a pattern's 1,000 forms, `(0)` counts as two alternatives, and so does `(0|0)`.

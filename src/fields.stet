@@ -35,12 +35,14 @@ spec fn covers_all_spoken(spans: [Span], chars: [Char]) -> Bool {
   every at in 0..chars.size { covers(spans, at) or not is_spoken(chars, at) }
 }
 
-type Role =
-  | letter     // or a digit, or an accent
-  | symbol     // such as "&" or an emoji
-  | separator  // a dash, an ellipsis, a comma or a slash
-  | hyphen
-  | mark  // any other
+table Role  | is_spoken: Bool | cuts: Bool {
+  letter    | true            | false  // or a digit, or an accent
+  symbol    | true            | false  // such as "&" or an emoji
+  blank     | true            | false  // for a name
+  separator | false           | true   // a dash, an ellipsis, a comma or a slash
+  hyphen    | false           | true
+  mark      | false           | false  // any other
+}
 
 pub type Field {
   pub readonly chars: List<Char>,
@@ -54,16 +56,59 @@ pub type Field {
 pub fn Field.new(take chars: List<Char>) -> Field {
   claim result.chars == chars
 
-  roles = List.filled_by(chars.size, at => role_of(chars, at))
+  roles = roles_of(chars)
   stems = stems_of(chars, roles)
   Field { chars, roles, stems }
 }
 
 pub fn Field.text(self, span: Span) -> Text { Text.from_chars(@chars[span.start..span.end]) }
 
+fn roles_of(chars: [Char]) -> List<Role> {
+  claim result.size == chars.size
+  claim every at, role in result { role.is_spoken or not is_spoken(chars, at) }
+
+  var roles = List.filled_by(chars.size, at => role_of(chars, at))
+  blanks = name_blanks(chars)
+  for done, blank in blanks {
+    invariant every at, role in roles {
+      role.is_spoken or (is_mark(chars[at]) and not covers(blanks[..done], at))
+    }
+
+    roles[blank.start..blank.end].fill(:blank)
+  }
+
+  roles
+}
+
+fn name_blanks(chars: [Char]) -> List<Span> {
+  claim every span: Span { result.has(span) == is_name_blank(chars, span) }
+
+  var found = List<Span>(), start = 0
+  for end in 0..chars.size + 1 {
+    invariant 0 <= start <= end and chars.get(start - 1) != '_'
+    invariant every at in start..end { chars.get(at) == '_' }
+    invariant every span: Span {
+      found.has(span) == (is_name_blank(chars, span) and span.end < end)
+    }
+
+    if chars.get(end) == '_' { continue }
+    if end - start >= 3 and not is_letter(chars, start - 1) and not is_letter(chars, end) {
+      found.push(Span { start, end })
+    }
+
+    start = end + 1
+  }
+
+  found
+}
+
+fn is_letter(chars: [Char], at: Int) -> Bool {
+  chars.get(at) is some(char) and not unicode.is_punctuation_or_symbol(char)
+}
+
 fn role_of(chars: [Char], at: Int) -> Role {
   char = chars[at]
-  if not unicode.is_punctuation_or_symbol(char) { return :letter }
+  if is_letter(chars, at) { return :letter }
   if not is_mark(char) { return :symbol }
 
   match char {
@@ -82,16 +127,14 @@ fn is_inside_number(chars: [Char], at: Int) -> Bool {
 }
 
 fn stems_of(chars: [Char], roles: [Role]) -> List<Span> {
-  claim every at, role in roles { covers(result, at) or role is :separator | :hyphen | :mark }
+  claim every at, role in roles { covers(result, at) or not role.is_spoken }
 
   var stems = List<Span>()
   for at, role in roles {
     invariant every stem in stems { stem.end <= at }
-    invariant every done in 0..at {
-      covers(stems, done) or roles[done] is :separator | :hyphen | :mark
-    }
+    invariant every done in 0..at { covers(stems, done) or not roles[done].is_spoken }
 
-    if role is :letter | :symbol {
+    if role.is_spoken {
       add_merging(edit stems, Span { start: reach(chars, roles, at), end: at + 1 })
     }
   }
@@ -122,15 +165,27 @@ fn add_merging(edit spans: List<Span>, span: Span) {
   spans.push(Span { start, end: span.end })
 }
 
-// Returns how far back this letter or symbol is bound to what's before it.
+// Returns how far back this spoken character is bound to what's before it.
 fn reach(chars: [Char], roles: [Role], at: Int) -> Int {
   gap = run_start(roles, at, role => role == :mark)
-  if gap == 0 or roles[gap - 1] is :separator | :hyphen { return at }
+  if gap == 0 or roles[gap - 1].cuts { return at }
+  if roles[gap - 1] == :blank or roles[at] == :blank {
+    return if gap == at and clings_to_blank(chars[at - 1]) and clings_to_blank(chars[at]) {
+      at - 1
+    } else {
+      at
+    }
+  }
 
   marks = chars[gap..at]
   is_inner =
     roles[gap - 1] == :letter and roles[at] == :letter and not marks.any(mark => is_joiner(mark))
   if is_inner or marks.all(mark => is_joiner(mark)) { gap - 1 } else { at }
+}
+
+// A blank stands apart from a symbol such as "&", but an emoji is part of any word that it touches.
+fn clings_to_blank(char: Char) -> Bool {
+  char == '_' or unicode.category(char) is :other_symbol | :modifier_symbol
 }
 
 // Returns where the run of such items that ends at `end` begins.
