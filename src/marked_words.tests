@@ -85,3 +85,39 @@ test "a blank for a name is an unknown word" with scenarios {
 
   expect_report(card, report, 1)
 }
+
+test "a word with marks before its 's stays whole" with scenarios {
+  card = """
+    @ 101 X Whose day
+    [Name]'s day
+    Wham!’s day
+    *Mom*'s day
+    ____'s day
+    """
+
+  report = """
+    -:1: Whose day
+        2 -  [Name]'s  day
+             ?         1
+             rhythm not checked: the line has an unknown word
+        3 -  Wham!'s  day
+             ?        1
+             rhythm not checked: the line has an unknown word
+        4 -  Mom*'s  day
+             ?       1
+             rhythm not checked: the line has an unknown word
+        5 -  ____'s  day
+             ?       1
+             rhythm not checked: the line has an unknown word
+
+    4 lines: 0 stumbles, 0 missed rhymes, 4 unknown words
+
+    ;;; Copy these to your house list, and add their sounds.
+    [name]'s
+    wham!'s
+    mom*'s
+    ____'s
+    """
+
+  expect_report(card, report, 1)
+}
