@@ -117,3 +117,43 @@ test "three or more underscores are a word, whatever marks are around them" {
 test "underscores are punctuation if they're few, or touch a letter or a digit" {
   expect split("_ __ __love__ ___you___ 5____ _*_*_ ***") == "love you ?5"
 }
+
+// Returns every run of up to `most` of these marks.
+fn runs_of(marks: [Text], most: Int) -> List<Text> {
+  if most == 0 { return [""] }
+  runs_of(marks, most - 1).flat_map(run => marks.map(mark => run + mark)) + [""]
+}
+
+test "marks between two letters cut them apart just if a separator or a hyphen is among them" {
+  merged = Lexicon.new()
+  for run in runs_of(other_marks + ["___", "&", "❤", "—", "…", ",", "/", "-"], 3) {
+    found = look_up("a{run}b", merged).map(word => word.text)
+    is_cut = ["—", "…", "..", ",", "/", "-"].any(mark => run.contains(mark))
+    expect if is_cut { found.size > 1 } else { found == ["a{run}b"] }
+  }
+}
+
+test "the s of 's is never cut off and counted" {
+  owner = each("love", "w/", "Jr.,", "B-", "M——", "100%", "❤", "____", "???", "***", "x-ray")
+  for marks in runs_of(other_marks, 2) {
+    found = split("({owner}{marks}{each("'s", "’S")})", house: "s w/ ____ ???").lower_ascii()
+
+    // After a separator, a quotation or a bracket may open with a word of its own.
+    opens_anew = ["/", ",", "-", "—", ".."].any(mark => {
+      opened = unicode.split_suffix_where(owner + marks, char => char is '(' | '“' | '"' | '\'')
+      not opened.1.is_empty() and opened.0.ends_with(mark)
+    })
+
+    last = found.words().last() else ""
+    expect opens_anew or (last.starts_with("?") and last.ends_with("'s"))
+  }
+}
+
+test "an ending stays on a blank or a symbol, and the whole can be listed" {
+  expect split("____'ll *____*'d ❤!'s “***'s”") == "?____'ll ?____*'d ?❤!'s ?***'s"
+  expect split("(____'s) love!'s,", house: "____'s love!'s") == "____'s love!'s"
+}
+
+test "an s that's quoted, or begins a quotation, is a word of its own" {
+  expect split("'s “'S ('s') love—'s' love,“'s", house: "s") == "s S s love s love s"
+}
