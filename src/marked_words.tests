@@ -121,3 +121,41 @@ test "a word with marks before its 's stays whole" with scenarios {
 
   expect_report(card, report, 1)
 }
+
+test "an unknown word keeps a bracket whose partner is inside it" with scenarios {
+  card = """
+    @ 01 X Brackets
+    Dear friend(s),
+    (dear friend(s))
+    (s)he
+    Dear (Zed)
+    Dear mom(s)
+    """
+
+  report = """
+    -:1: Brackets
+        2 -  Dear  friend(s)
+             1     ?
+             rhythm not checked: the line has an unknown word
+        3 -  dear  friend(s)
+             1     ?
+             rhythm not checked: the line has an unknown word
+        4 -  (s)he
+             ?
+             rhythm not checked: the line has an unknown word
+        5 -  Dear  Zed
+             1     ?
+             rhythm not checked: the line has an unknown word
+        6 -  Dear  mom(s
+             1     1
+
+    5 lines: 0 stumbles, 0 missed rhymes, 3 unknown words
+
+    ;;; Copy these to your house list, and add their sounds.
+    friend(s)
+    (s)he
+    zed
+    """
+
+  expect_report(card, report, 1, house: "mom(s  M AA1 M Z")
+}
