@@ -157,3 +157,40 @@ test "an ending stays on a blank or a symbol, and the whole can be listed" {
 test "an s that's quoted, or begins a quotation, is a word of its own" {
   expect split("'s “'S ('s') love—'s' love,“'s", house: "s") == "s S s love s love s"
 }
+
+test "an unknown word keeps just the outer brackets whose partners are inside it" {
+  (open, close) = each(("(", ")"), ("[", "]"), ("\{", "}"), ("\{\{", "}}"), ("[*", "*]"))
+  word = each("a{open}b{close}", "{open}a{close}b", "{open}a{close}{open}b{close}", "ab")
+  for before in ["", "(", "[", "“(", "*", ")", open] {
+    for after in ["", ")", "]", "!)", "*", "(", close, "-"] {
+      expect split("{before}{word}{after}") == "?{word}"
+    }
+  }
+}
+
+test "an entry that lacks its word's bracket is still used" {
+  expect split("a(b) love-a(b)—(c)d", house: "a(b c)d") == "a(b love a(b c)d"
+}
+
+// In a word list, "take(2)" is a second way to say "take".
+test "an unknown word doesn't end in what would be read as a variant number" {
+  expect split("love(2) love(2b)") == "?love(2 ?love(2b)"
+}
+
+const scraps: List<Text> = [
+  "a", "love", "s", "'s", "2", "(2)", "&", "❤", "____", "_", "-", ";;;", " ",
+]
+  + other_marks
+  + separators
+
+fn line_of(picks: [u8]) -> Text { picks.map(pick => scraps[pick % scraps.size]).join("") }
+
+test "filling in a line's blank entries leaves no word unknown" (picks: List<u8>) {
+  line = line_of(picks)
+  var merged = Lexicon.new()
+  for word in look_up(line, merged) {
+    merged.merge(word_lists.parse("{spelling.key(word.text)}  AH1"), :house)
+  }
+
+  expect not look_up(line, merged).any(word => word.entry.is_unknown())
+}
