@@ -27,7 +27,8 @@
 12. The stresses that I'm shown are those that the line was judged by, and a word that's said any
     way but its first has a `say` note.
 13. The rule for small words changes nothing in a verse that has none, and doesn't slow it.
-14. A name blank, or a symbol that's read aloud, is never dropped.
+14. A name blank, or a symbol that's read aloud, is never dropped, and the "s" of `'s` is never cut
+    off and counted.
 
 ## Other rules that a user would notice
 - The first bad line in any file stops the command, with its file and number, and nothing is printed.
@@ -48,7 +49,10 @@
 - A full stop or a hyphen at either end is kept only if the house lists the word with it, or the
   word is unknown without it. It may just be punctuation, so "Sun." can still be said as "sun" is.
 - Between two letters, only a space, a dash, an ellipsis, a comma or a slash separates words. Any
-  other mark is part of the word, so "friend(s)" is unknown until it's listed.
+  other marks or symbols are part of the word, so "friend(s)" is unknown until it's listed.
+- An `'s` stays on whatever it touches, even a separator or bare marks, as in `Jr.,'s` and `***'s`.
+  It's a word of its own after a space, or if it's quoted or opens a quotation or a bracket. A blank
+  keeps any ending with an apostrophe, as in `____'ll`.
 - A hyphenated word that isn't listed is read as its parts. No other word is worked out from
   another, not even a plural.
 - Numbers, emoji and symbols such as `&` are words, and are unknown until they're listed. So are the

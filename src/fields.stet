@@ -130,13 +130,22 @@ fn stems_of(chars: [Char], roles: [Role]) -> List<Span> {
   claim every at, role in roles { covers(result, at) or not role.is_spoken }
 
   var stems = List<Span>()
+  var last_letter: Int? = none  // since the last cut
   for at, role in roles {
     invariant every stem in stems { stem.end <= at }
     invariant every done in 0..at { covers(stems, done) or not roles[done].is_spoken }
 
-    if role.is_spoken {
-      add_merging(edit stems, Span { start: reach(chars, roles, at), end: at + 1 })
+    if role.cuts { last_letter = none }
+    if not role.is_spoken { continue }
+
+    // To cut "friend(s)" or "1,000" at its marks would be to count pieces that aren't words.
+    var start = reach(chars, roles, at)
+    if role == :letter {
+      if last_letter is some(letter) { start = min(start, letter) }
+      last_letter = at
     }
+
+    add_merging(edit stems, Span { start, end: at + 1 })
   }
 
   stems
@@ -165,22 +174,40 @@ fn add_merging(edit spans: List<Span>, span: Span) {
   spans.push(Span { start, end: span.end })
 }
 
-// Returns how far back this spoken character is bound to what's before it.
+// Returns how far back this spoken character is bound to what's just before it.
 fn reach(chars: [Char], roles: [Role], at: Int) -> Int {
-  gap = run_start(roles, at, role => role == :mark)
-  if gap == 0 or roles[gap - 1].cuts { return at }
-  if roles[gap - 1] == :blank or roles[at] == :blank {
-    return if gap == at and clings_to_blank(chars[at - 1]) and clings_to_blank(chars[at]) {
-      at - 1
-    } else {
-      at
-    }
+  follows_apostrophe = roles[at] == :letter and chars.get(at - 1) == '\''
+  if follows_apostrophe and chars[at] is 's' | 'S' and not is_letter(chars, at + 1) {
+    return owner_of(chars, roles, at - 1) else at
   }
 
-  marks = chars[gap..at]
-  is_inner =
-    roles[gap - 1] == :letter and roles[at] == :letter and not marks.any(mark => is_joiner(mark))
-  if is_inner or marks.all(mark => is_joiner(mark)) { gap - 1 } else { at }
+  gap = run_start(roles, at, role => role == :mark)
+  if gap == 0 or roles[gap - 1].cuts { return at }
+
+  is_bound = match (roles[gap - 1], roles[at]) {
+    (:blank, _) => follows_apostrophe or (gap == at and clings_to_blank(chars[at]))
+    (_, :blank) => gap == at and clings_to_blank(chars[at - 1])
+    else => chars[gap..at].all(mark => is_joiner(mark))
+  }
+
+  if is_bound { gap - 1 } else { at }
+}
+
+// Returns a place in the word that an 's belongs to, which may be just marks, as in "***'s".
+// Returns none if the s is quoted or begins a quotation.
+fn owner_of(chars: [Char], roles: [Role], apostrophe: Int) -> Int? {
+  is_quoted = chars.get(apostrophe + 2) == '\''
+  cut = if is_quoted { apostrophe } else { run_start(roles, apostrophe, role => role.cuts) }
+  gap = run_start(roles, cut, role => role == :mark)
+  if gap > 0 and roles[gap - 1].is_spoken { return gap - 1 }
+
+  chars[gap..apostrophe].find_where(mark => can_begin_word(mark)).map(at => gap + at)
+}
+
+// A semicolon can't, since the word's blank entry might be a comment.
+fn can_begin_word(mark: Char) -> Bool {
+  mark is not ('"' | '\'' | ';')
+    and unicode.category(mark) is not (:open_punctuation | :initial_punctuation)
 }
 
 // A blank stands apart from a symbol such as "&", but an emoji is part of any word that it touches.
