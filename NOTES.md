@@ -53,6 +53,8 @@
 - An `'s` stays on whatever it touches, even a separator or bare marks, as in `Jr.,'s` and `***'s`.
   It's a word of its own after a space, or if it's quoted or opens a quotation or a bracket. A blank
   keeps any ending with an apostrophe, as in `____'ll`.
+- An unknown word keeps an outer round, square or curly bracket whose partner is inside it, and any
+  marks within that bracket. But `take(2)` is `take(2`, since a list would read `(2)` as a variant.
 - A hyphenated word that isn't listed is read as its parts. No other word is worked out from
   another, not even a plural.
 - Numbers, emoji and symbols such as `&` are words, and are unknown until they're listed. So are the

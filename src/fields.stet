@@ -2,10 +2,13 @@
 // begin and end, whatever the word lists hold.
 import unicode
 import ./spelling { Shape, is_mark }
+import ./word_lists
 
 pub data Span { start: Int, end: Int }
 
 pub fn Span.size(self) -> Int { @end - @start }
+
+fn Span.has(self, at: Int) -> Bool { @start <= at < @end }
 
 spec fn covers(spans: [Span], at: Int) -> Bool {
   any span in spans { span.start <= at < span.end }
@@ -327,9 +330,36 @@ pub fn Field.words(self, listed: [Span]) -> List<Span> {
       if covers(@stems[..done], at) { covers(found, at) }
     }
 
-    if is_taken[stem.start..stem.end].has(false) { found.push(stem) }
+    if is_taken[stem.start..stem.end].has(false) { found.push(@with_brackets(stem)) }
   }
 
   found.sort_by(span => span.start)
   found
+}
+
+const brackets: [(Char, Char); 3] = [('(', ')'), ('[', ']'), ('{', '}')]
+
+// Widens an unknown word to take in the outer brackets whose partners are inside it.
+fn Field.with_brackets(self, stem: Span) -> Span {
+  claim result.start <= stem.start and stem.end <= result.end
+
+  start = run_start(@roles, stem.start, role => role == :mark)
+  var end = stem.end
+  while @roles.get(end) == :mark { end += 1 }
+
+  var word = stem
+  for (opener, closer) in brackets {
+    var unclosed = List<Int>()
+    for at in start..end {
+      if @chars[at] == opener { unclosed.push(at) }
+      if @chars[at] != closer { continue }
+      partner = unclosed.pop() else continue
+      if stem.has(at) { word.start = min(word.start, partner) }
+      if stem.has(partner) { word.end = max(word.end, at + 1) }
+    }
+  }
+
+  // A blank entry for "take(2)" could never be filled in, since it would be a variant of "take".
+  if word_lists.has_variant(@text(word)) { word.end = stem.end }
+  word
 }

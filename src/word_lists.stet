@@ -15,7 +15,7 @@ fn parse_line(line: Line) -> Record? {
   text = spelling.plain(line.text)
   fields = unicode.words(text)
   key = without_variant(spelling.key(fields[0]))
-  if key.is_empty() or input.is_comment(key) or without_variant(key) != key {
+  if key.is_empty() or input.is_comment(key) or has_variant(key) {
     fail BadLine { number: line.number, message: "expected a word, and at most one variant number" }
   }
 
@@ -62,6 +62,8 @@ fn is_number(text: Str) -> Bool {
 fn is_variant(field: Str) -> Bool {
   (field.size == 1 and is_number(field)) or without_variant(field).is_empty()
 }
+
+pub fn has_variant(word: Str) -> Bool { without_variant(word) != word }
 
 // Turns "read(2)" into "read".
 fn without_variant(field: Str) -> Str {

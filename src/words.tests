@@ -137,7 +137,7 @@ test "the s of 's is never cut off and counted" {
   owner = each("love", "w/", "Jr.,", "B-", "M——", "100%", "❤", "____", "???", "***", "x-ray")
   ending = each("'s", "’S")
   for marks in runs_of(other_marks, 2) {
-    found = split("({owner}{marks}{ending})", house: "s w/ ____ ???").lower_ascii()
+    found = split("“{owner}{marks}{ending}”", house: "s w/ ____ ???").lower_ascii()
 
     // After a separator, a quotation or a bracket may open with a word of its own.
     opens_anew = ["/", ",", "-", "—", ".."].any(mark => {
