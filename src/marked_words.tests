@@ -159,3 +159,56 @@ test "an unknown word keeps a bracket whose partner is inside it" with scenarios
 
   expect_report(card, report, 1, house: "mom(s  M AA1 M Z")
 }
+
+test "a listed word may be all marks" with scenarios {
+  card = """
+    @ 10101 X Listed blanks
+    Dear ____, we love you
+    Dear ???, we love you???
+    Dear ______, we love you
+    """
+
+  report = """
+    -:1: Listed blanks
+        2 -  Dear  ____  we  love  you
+             1     1     1   1     1
+        3 -  Dear  ???  we  love  you
+             1     1    1   1     1
+        4 -  Dear  ______  we  love  you
+             1     ?       1   1     1
+             rhythm not checked: the line has an unknown word
+
+    3 lines: 0 stumbles, 0 missed rhymes, 1 unknown word
+
+    ;;; Copy these to your house list, and add their sounds.
+    ______
+    """
+
+  expect_report(card, report, 1, house: "____  N EY1 M\n???  N EY1 M")
+}
+
+test "a listed word keeps all of its marks" with scenarios {
+  card = """
+    @ 0101 X Two marks
+    Yahoo!! we say
+    We say, “Yahoo!!!”
+    @ 1001 X One mark
+    Yahoo! we say
+    """
+
+  report = """
+    -:1: Two marks
+        2 -  Yahoo!!  we  say
+             01       1   1
+        3 -  We  say  Yahoo!!
+             1   1    01
+
+    -:4: One mark
+        5 -  Yahoo!  we  say
+             10      1   1
+
+    3 lines: 0 stumbles, 0 missed rhymes, 0 unknown words
+    """
+
+  expect_report(card, report, 0, house: "Yahoo!  Y AA1 HH UW0\nYahoo!!  Y AA0 HH UW1")
+}
