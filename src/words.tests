@@ -1,3 +1,4 @@
+import ./samples
 import ./word_lists
 
 // Returns the line's words, with a question mark before each that's unknown. The house lists the
@@ -194,4 +195,37 @@ test "filling in a line's blank entries leaves no word unknown" (picks: List<u8>
   }
 
   expect not look_up(line, merged).any(word => word.entry.is_unknown())
+}
+
+test "a house word keeps all the marks that it's listed with, at either end" {
+  marks: List<Text> = ["!", "'", ".", "-", "/", "_"]
+  for before in runs_of(marks, 2) {
+    for after in runs_of(marks, 3) {
+      word = "{before}love{after}"
+      expect split("{word} “{word}?”", house: word) == "{word} {word}"
+    }
+  }
+}
+
+test "an entry that's all marks is found among marks that touch no letter or digit" {
+  for word in runs_of(["?", ")", "'", ".", "-", "/", "_", "—"], 3) {
+    if word.is_empty() { continue }
+    expect split("{word} “{word}!”", house: word) == "{word} {word}"
+    expect split("love{word} {word}5", house: word) == "love ?5"
+    expect split("love!{word}", house: word) == if word == "___" { "love ___" } else { "love" }
+  }
+}
+
+test "the longest listed spelling wins" {
+  house = "love! love!! *love *love* !! !!! ?! x-ray ray!!!!"
+  expect split("love!!! *love!! **love** ?!!! x-ray!!!!", house) == "love!! love!! *love* !!! x-ray"
+}
+
+test "a listed word is never found in part of a blank, an ellipsis or a dash" {
+  expect split("_____ ... .. --- -- in... in....", house: "_ ____ . - in.") == "?_____ in in"
+}
+
+test "a word that the house lists with several full stops can still be said as the plain one" {
+  [word] = look_up("cat...", samples.merged("cat...  K AA1 T")) else panic("expected one word")
+  expect word.entry.alternates().map(each => each.text()) == ["K AA1 T", "K AE1 T"]
 }
