@@ -45,7 +45,10 @@
 - A blank house entry doesn't hide the dictionary's pronunciations of that word.
 - Words are matched without regard to case or the style of apostrophe. Accents count.
 - An apostrophe at either end of a word is kept if the word is listed with it, and is otherwise
-  taken for a quotation mark. Most other marks are kept in the same way, as in "w/" or "Yahoo!".
+  taken for a quotation mark. Other marks are kept in the same way, however many, as in "w/" or
+  "Yahoo!!". Of listed spellings that overlap, a whole word beats its parts, and then the longest wins.
+- An entry that's all marks, such as `???`, is found among marks that touch no letter or digit, as
+  many times as it fits. It's never a piece of a longer blank, or of a longer run of dots or hyphens.
 - A full stop or a hyphen at either end is kept only if the house lists the word with it, or the
   word is unknown without it. It may just be punctuation, so "Sun." can still be said as "sun" is.
 - Between two letters, only a space, a dash, an ellipsis, a comma or a slash separates words. Any

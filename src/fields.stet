@@ -50,6 +50,7 @@ table Role  | is_spoken: Bool | cuts: Bool {
 pub type Field {
   pub readonly chars: List<Char>,
   roles: List<Role>,
+  touches_letter: List<Bool>,
   // The words that the field has if none is listed, without their outer marks. A listed word may
   // take in several stems, but never part of one.
   stems: List<Span>,
@@ -61,7 +62,8 @@ pub fn Field.new(take chars: List<Char>) -> Field {
 
   roles = roles_of(chars)
   stems = stems_of(chars, roles)
-  Field { chars, roles, stems }
+  touches_letter = touching_letters(roles)
+  Field { chars, roles, touches_letter, stems }
 }
 
 pub fn Field.text(self, span: Span) -> Text { Text.from_chars(@chars[span.start..span.end]) }
@@ -127,6 +129,20 @@ fn is_repeat(chars: [Char], at: Int) -> Bool { 0 < at < chars.size and chars[at 
 
 fn is_inside_number(chars: [Char], at: Int) -> Bool {
   0 < at < chars.size - 1 and chars[at - 1].is_digit() and chars[at + 1].is_digit()
+}
+
+// Says of each character whether it's a letter, or one of a run of marks beside a letter.
+fn touching_letters(roles: [Role]) -> List<Bool> {
+  var touches = List<Bool>()
+  for run in roles.chunks_by(role => role) {
+    (before, after) = (roles.get(touches.size - 1), roles.get(touches.size + run.size))
+    touches.grow_by(
+      run.size,
+      run[0] == :letter or (run[0] == :mark and (before == :letter or after == :letter)),
+    )
+  }
+
+  touches
 }
 
 fn stems_of(chars: [Char], roles: [Role]) -> List<Span> {
@@ -233,7 +249,7 @@ pub fn Field.places(self, shapes: [Shape]) -> List<Span> {
   for first, start in edges {
     for shape in shapes {
       span = Span { start, end: edges.get(first + shape.pieces) else continue }
-      if not shape.is_all_marks and @can_be_word(span) { found.push(span) }
+      if @can_be_word(span, shape) { found.push(span) }
     }
   }
 
@@ -250,11 +266,10 @@ fn Field.piece_edges(self) -> List<Int> {
   edges
 }
 
-fn Field.can_be_word(self, span: Span) -> Bool {
+fn Field.can_be_word(self, span: Span, shape: Shape) -> Bool {
   (first, end) = @stem_range(span)
-  if first == end { return false }
-  if not (0 <= @stems[first].start - span.start <= 1) { return false }
-  if not (0 <= span.end - @stems[end - 1].end <= 1) { return false }
+  if first == end { return shape.is_all_marks and @stands_free(span) }
+  if @stems[first].start < span.start or span.end < @stems[end - 1].end { return false }
   if not @has_other_mark(span) and @breaks_into_run(span) { return false }
 
   chars = @chars[span.start..span.end]
@@ -264,6 +279,16 @@ fn Field.can_be_word(self, span: Span) -> Bool {
 
   // A hyphenated word is listed whole, or else read a part at a time without its hyphens.
   not (@is_hyphenated(first) or @is_hyphenated(end)) or (end - first == 1 and not chars.has('-'))
+}
+
+// Whether these marks are clear of any letter, and aren't just a piece of an ellipsis or a dash.
+fn Field.stands_free(self, span: Span) -> Bool {
+  if @touches_letter.get(span.start - 1) == true or @touches_letter.get(span.end) == true {
+    return false
+  }
+
+  @has_other_mark(span)
+    or not [span.start, span.end].any(at => is_repeat(@chars, at) and @roles[at].cuts)
 }
 
 // Returns the first stem that the span overlaps, and the first after those.
