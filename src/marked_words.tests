@@ -212,3 +212,38 @@ test "a listed word keeps all of its marks" with scenarios {
 
   expect_report(card, report, 0, house: "Yahoo!  Y AA1 HH UW0\nYahoo!!  Y AA0 HH UW1")
 }
+
+test "a listed word keeps its marks when it's joined to its neighbor" with scenarios {
+  card = """
+    @ 0101 X Joined
+    Yahoo!—we say
+    Yahoo!--we say
+    Yahoo!...we say
+    Yahoo!,we say
+    We say…Yahoo!
+    We say/Yahoo!
+    w/o—we say
+    """
+
+  report = """
+    -:1: Joined
+        2 -  Yahoo!  we  say
+             01      1   1
+        3 -  Yahoo!  we  say
+             01      1   1
+        4 -  Yahoo!  we  say
+             01      1   1
+        5 -  Yahoo!  we  say
+             01      1   1
+        6 -  We  say  Yahoo!
+             1   1    01
+        7 -  We  say  Yahoo!
+             1   1    01
+        8 -  w/o  we  say
+             01   1   1
+
+    7 lines: 0 stumbles, 0 missed rhymes, 0 unknown words
+    """
+
+  expect_report(card, report, 0, house: "Yahoo!  Y AA0 HH UW1\nw/o  W IH0 TH AW1 T")
+}
