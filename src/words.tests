@@ -1,3 +1,4 @@
+import ./pronunciations
 import ./samples
 import ./word_lists
 
@@ -228,4 +229,52 @@ test "a listed word is never found in part of a blank, an ellipsis or a dash" {
 test "a word that the house lists with several full stops can still be said as the plain one" {
   [word] = look_up("cat...", samples.merged("cat...  K AA1 T")) else panic("expected one word")
   expect word.entry.alternates().map(each => each.text()) == ["K AA1 T", "K AE1 T"]
+}
+
+test "a listed word is found with or without spaces around the separator beside it" {
+  house =
+    "Yahoo! Wow!! ¡hola! *star* w/o w/ friend(s) (s)he and/or 'em' Dr. x-ray! 3:30pm ??? :-) ____"
+  separator = separators[each(0..separators.size)]
+  for left in "{house} love".words() {
+    // An ellipsis of dots swallows a full stop.
+    first = if left == "Dr." and separator == "..." { "?Dr" } else { left }
+    for right in "{house} you".words() {
+      expect split("{left} {separator} {right}", house) == "{left} {right}"
+      expect split("“{left}{separator}{right}”", house) == "{first} {right}"
+      expect split("love{separator}{left}{separator} {right}", house) == "love {first} {right}"
+    }
+  }
+}
+
+test "a listed word's own slash or hyphen may lead straight to the next word" {
+  expect split("w/love w/o pre---love pre--love", house: "w/ w/o pre-")
+    == "w/ love w/o pre- love ?pre love"
+}
+
+test "a part of a hyphenated word keeps its listed marks, but parts aren't put together" {
+  expect split("Yahoo!-love love-x-ray love-you", house: "Yahoo! love-")
+    == "Yahoo! love love ?x ?ray love you"
+}
+
+test "a listed number isn't found inside a longer one" {
+  expect split("1,000,000 1/2/27 1/2—1,000", house: "1,000 1/2") == "?1,000,000 ?1/2/27 1/2 1,000"
+}
+
+test "the words are pieces of the line in order, and none overlap" (
+  picks: List<u8>,
+  listed: List<(u8, u8, u8)>,
+) {
+  var merged = Lexicon.new()
+  for (a, b, c) in listed {
+    for word in "{line_of([a, b])} {line_of([a, b, c])}".words() {
+      merged.add(word, pronunciations.parse(["AH1"]), :house)
+    }
+  }
+
+  var rest = line_of(picks + listed.flat_map(((a, b, c)) => [a, b, c]))
+  for word in look_up(copy rest, merged) {
+    (skipped, after) = rest.cut_text(word.text)
+    expect after is not none and skipped.chars.all(char => char == ' ' or is_mark(char))
+    rest = after else ""
+  }
 }
