@@ -53,13 +53,16 @@
   word is unknown without it. It may just be punctuation, so "Sun." can still be said as "sun" is.
 - Between two letters, only a space, a dash, an ellipsis, a comma or a slash separates words. Any
   other marks or symbols are part of the word, so "friend(s)" is unknown until it's listed.
+- A listed word is found whether or not there are spaces around the dash, ellipsis, comma or slash
+  beside it, and its own slash will do, as in "w/love". A lone comma or slash between two digits is
+  part of the number, so a listed "1,000" isn't found in "1,000,000".
 - An `'s` stays on whatever it touches, even a separator or bare marks, as in `Jr.,'s` and `***'s`.
   It's a word of its own after a space, or if it's quoted or opens a quotation or a bracket. A blank
   keeps any ending with an apostrophe, as in `____'ll`.
 - An unknown word keeps an outer round, square or curly bracket whose partner is inside it, and any
   marks within that bracket. But `take(2)` is `take(2`, since a list would read `(2)` as a variant.
-- A hyphenated word that isn't listed is read as its parts. No other word is worked out from
-  another, not even a plural.
+- A hyphenated word that isn't listed is read as its parts, each with any marks that it's listed
+  with. No other word is worked out from another, not even a plural.
 - Numbers, emoji and symbols such as `&` are words, and are unknown until they're listed. So are the
   full-width and small forms of `&`, `%`, `#` and `@`, each of which needs its own entry.
 - Three or more underscores that touch no letter or digit are a name blank, and each length is a

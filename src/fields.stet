@@ -272,13 +272,9 @@ fn Field.can_be_word(self, span: Span, shape: Shape) -> Bool {
   if @stems[first].start < span.start or span.end < @stems[end - 1].end { return false }
   if not @has_other_mark(span) and @breaks_into_run(span) { return false }
 
-  chars = @chars[span.start..span.end]
-  is_plain = [chars[0], chars[chars.size - 1]].all(char => is_joiner(char) or not is_mark(char))
-    and List.filled_by(end - first - 1, at => first + at + 1).all(stem => @is_hyphenated(stem))
-  if not is_plain and end - first < @stems.size { return false }
-
   // A hyphenated word is listed whole, or else read a part at a time without its hyphens.
-  not (@is_hyphenated(first) or @is_hyphenated(end)) or (end - first == 1 and not chars.has('-'))
+  is_part = @is_hyphenated(first) or @is_hyphenated(end)
+  not is_part or (end - first == 1 and not @chars[span.start..span.end].has('-'))
 }
 
 // Whether these marks are clear of any letter, and aren't just a piece of an ellipsis or a dash.
@@ -309,15 +305,17 @@ pub fn Field.has_other_mark(self, span: Span) -> Bool {
   @chars[span.start..span.end].any(char => is_mark(char) and not is_joiner(char))
 }
 
-// Whether the span takes a lone full stop from an ellipsis, or a lone hyphen from a dash. They pair
-// off, so the word after them may have one that's left over.
+// Whether the span takes a lone hyphen that a dash needs, or a lone full stop from an ellipsis.
+// Dots pair off from the left, so the word after them may have one that's left over.
 fn Field.breaks_into_run(self, span: Span) -> Bool {
   (first, last) = (@chars[span.start], @chars[span.end - 1])
   if first is '.' | '-' and not is_repeat(@chars, span.start + 1) {
-    if (span.start - run_start(@chars, span.start, char => char == first)) % 2 == 1 { return true }
+    before = span.start - run_start(@chars, span.start, char => char == first)
+    if before == 1 or (first == '.' and before % 2 == 1) { return true }
   }
 
-  last is '.' | '-' and not is_repeat(@chars, span.end - 1) and is_repeat(@chars, span.end)
+  if is_repeat(@chars, span.end - 1) or not is_repeat(@chars, span.end) { return false }
+  last == '.' or (last == '-' and not is_repeat(@chars, span.end + 1))
 }
 
 // Whether a hyphen joins this stem to the one before it.
@@ -355,7 +353,10 @@ pub fn Field.words(self, listed: [Span]) -> List<Span> {
       if covers(@stems[..done], at) { covers(found, at) }
     }
 
-    if is_taken[stem.start..stem.end].has(false) { found.push(@with_brackets(stem)) }
+    if is_taken[stem.start..stem.end].has(false) {
+      word = @with_brackets(stem)
+      found.push(if is_taken[word.start..word.end].has(true) { stem } else { word })
+    }
   }
 
   found.sort_by(span => span.start)
