@@ -272,6 +272,9 @@ fn Field.can_be_word(self, span: Span, shape: Shape) -> Bool {
   if @stems[first].start < span.start or span.end < @stems[end - 1].end { return false }
   if not @has_other_mark(span) and @breaks_into_run(span) { return false }
 
+  // A separator that ends one word isn't the next one's mark, though CMU lists "/slash".
+  if @stems.get(first - 1)?.end == span.start and @roles[span.start] == :separator { return false }
+
   // A hyphenated word is listed whole, or else read a part at a time without its hyphens.
   is_part = @is_hyphenated(first) or @is_hyphenated(end)
   not is_part or (end - first == 1 and not @chars[span.start..span.end].has('-'))

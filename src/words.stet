@@ -91,8 +91,11 @@ fn rank(field: Field, span: Span, merged: Lexicon) -> (Int, Int, Bool, Bool) {
 fn is_usable(word: Str, merged: Lexicon) -> Bool {
   if not is_known(word, merged) { return false }
   if not is_doubtful(word, merged) { return true }
-  not is_known(word.trim_chars(loose_marks), merged)
-    and not is_known(word.trim_chars(joiners), merged)
+
+  bare = word.trim_chars(joiners)
+  start = word.skip(0, joiners)
+  shorter = [bare, word.trim_chars(loose_marks), word[start..], word[..start + bare.size]]
+  not shorter.any(form => is_known(form, merged) and not is_doubtful(form, merged))
 }
 
 // Its full stop or hyphen is more likely the sentence's, so it's kept only if the word needs it.

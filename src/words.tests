@@ -278,3 +278,10 @@ test "the words are pieces of the line in order, and none overlap" (
     rest = after else ""
   }
 }
+
+test "a dictionary's spelling doesn't take a mark that's just punctuation from a house word" {
+  var merged = Lexicon.new()
+  merged.merge(word_lists.parse("/slash AH1\n'em. AH1"), :dictionary)
+  merged.merge(word_lists.parse("slash OW1\nem. OW1"), :house)
+  expect look_up("hack/slash 'em.", merged).map(word => word.text) == ["hack", "slash", "em."]
+}
