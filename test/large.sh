@@ -48,3 +48,15 @@ awk 'BEGIN {
 }' | "$PROGRAM" check -d small > report
 test "$(grep -c 'say ' report)" -eq 500
 test "$(grep -c 'say "and" as AE1 N D$' report)" -eq 500
+
+# One line joins 40,000 listed words without a space, and another has runs of 200,000 marks.
+printf 'Yahoo!!  Y UW1\nw/o  W OW1\n???  N EY1 M\n' > marked
+awk 'BEGIN {
+  print "@ 1 X"
+  for (n = 0; n < 20000; n++) printf "Yahoo!!--w/o,"; print "____"
+  for (n = 0; n < 200000; n++) printf "("; printf "s)he"
+  for (n = 0; n < 200000; n++) printf "."; printf "???,Yahoo"
+  for (n = 0; n < 200000; n++) printf "!"; print ""
+}' | "$PROGRAM" check -d small -H marked > report || test $? -eq 1
+grep -qx '2 lines: 0 stumbles, 0 missed rhymes, 2 unknown words' report
+grep -qxF '    3 -  (s)he  ???  Yahoo!!' report
