@@ -113,8 +113,10 @@ fn is_letter(chars: [Char], at: Int) -> Bool {
 
 fn role_of(chars: [Char], at: Int) -> Role {
   char = chars[at]
-  if is_letter(chars, at) { return :letter }
-  if not is_mark(char) { return :symbol }
+  if char is 'a'..='z' | 'A'..='Z' { return :letter }  // for speed
+  if not is_mark(char) {
+    return if is_letter(chars, at) { :letter } else { :symbol }
+  }
 
   match char {
     '.' | '-' if is_repeat(chars, at) or is_repeat(chars, at + 1) => :separator
@@ -244,11 +246,14 @@ fn is_joiner(char: Char) -> Bool { char is '\'' | '.' | '-' }
 
 // Returns the places where a listed word of one of these shapes could stand.
 pub fn Field.places(self, shapes: [Shape]) -> List<Span> {
-  edges = @piece_edges()
+  pieces = @pieces()
   var found = List<Span>()
-  for first, start in edges {
+  for at, first in pieces {
     for shape in shapes {
-      span = Span { start, end: edges.get(first + shape.pieces) else continue }
+      last = pieces[at..].get(shape.pieces - 1) else continue
+      if shape.marked_ends != (first.is_mark, last.is_mark) { continue }
+
+      span = Span { start: first.start, end: last.end }
       if @can_be_word(span, shape) { found.push(span) }
     }
   }
@@ -256,21 +261,28 @@ pub fn Field.places(self, shapes: [Shape]) -> List<Span> {
   found
 }
 
-fn Field.piece_edges(self) -> List<Int> {
-  var edges: List<Int> = [0]
-  for at in 1..@chars.size {
-    if is_mark(@chars[at - 1]) or is_mark(@chars[at]) { edges.push(at) }
+// A mark, or a run of other characters.
+type Piece { start: Int, end: Int, is_mark: Bool }
+
+fn Field.pieces(self) -> List<Piece> {
+  var pieces = List<Piece>()
+  for at, char in @chars {
+    piece = Piece { start: at, end: at + 1, is_mark: is_mark(char) }
+    if not piece.is_mark and pieces.last()?.is_mark == false {
+      pieces[pieces.size - 1].end = piece.end
+    } else {
+      pieces.push(piece)
+    }
   }
 
-  edges.push(@chars.size)
-  edges
+  pieces
 }
 
 fn Field.can_be_word(self, span: Span, shape: Shape) -> Bool {
   (first, end) = @stem_range(span)
   if first == end { return shape.is_all_marks and @stands_free(span) }
   if @stems[first].start < span.start or span.end < @stems[end - 1].end { return false }
-  if not @has_other_mark(span) and @breaks_into_run(span) { return false }
+  if @breaks_into_run(span) and not @has_other_mark(span) { return false }
 
   // A separator that ends one word isn't the next one's mark, though CMU lists "/slash".
   if @stems.get(first - 1)?.end == span.start and @roles[span.start] == :separator { return false }

@@ -99,6 +99,13 @@ pub fn Lexicon.entry(self, key: Str) -> Entry {
   @entries.get(key) else Entry.new()
 }
 
+// Unlike `entry`, this copies nothing.
+pub fn Lexicon.knows(self, key: Str) -> Bool {
+  claim result == not @entry(key).is_unknown()
+
+  @entries.get(key) is some(entry) and not entry.is_unknown()
+}
+
 pub spec fn Lexicon.listed(self, key: Str) -> [Pronunciation] {
   if @entries.get(key) is some(entry) { entry.listed() } else { [] }
 }

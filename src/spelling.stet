@@ -35,12 +35,13 @@ pub fn is_mark(char: Char) -> Bool {
 
 // Each mark is a piece, and so is each run of other characters. So "w/o" has three, and "Yahoo!!"
 // has too. A word has the same shape as its key, though it may not have the same length.
-pub data Shape { pieces: Int, is_all_marks: Bool }
+pub data Shape { pieces: Int, marked_ends: (Bool, Bool), is_all_marks: Bool }
 
 pub fn shape(word: Str) -> Shape {
-  var marks = 0, runs = 0, is_in_run = false
+  var marks = 0, runs = 0, is_in_run = false, starts_with_mark = false
   for char in word.chars {
     if is_mark(char) {
+      if runs == 0 { starts_with_mark = true }
       marks += 1
       is_in_run = false
     } else if not is_in_run {
@@ -49,12 +50,16 @@ pub fn shape(word: Str) -> Shape {
     }
   }
 
-  Shape { pieces: marks + runs, is_all_marks: runs == 0 }
+  Shape {
+    pieces: marks + runs,
+    marked_ends: (starts_with_mark, not is_in_run),
+    is_all_marks: runs == 0,
+  }
 }
 
-expect shape("Yahoo!!") == Shape { pieces: 3, is_all_marks: false }
-expect shape("R&B") == Shape { pieces: 1, is_all_marks: false }
-expect shape(":-)") == Shape { pieces: 3, is_all_marks: true }
+expect shape("Yahoo!!") == Shape { pieces: 3, marked_ends: (false, true), is_all_marks: false }
+expect shape("R&B") == Shape { pieces: 1, marked_ends: (false, false), is_all_marks: false }
+expect shape(":-)") == Shape { pieces: 3, marked_ends: (true, true), is_all_marks: true }
 
 test "a word has the same shape as its key" {
   for code in 0..0x2_0000 {

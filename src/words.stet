@@ -89,13 +89,13 @@ fn rank(field: Field, span: Span, merged: Lexicon) -> (Int, Int, Bool, Bool) {
 }
 
 fn is_usable(word: Str, merged: Lexicon) -> Bool {
-  if not is_known(word, merged) { return false }
+  if not merged.knows(spelling.key(word)) { return false }
   if not is_doubtful(word, merged) { return true }
 
   bare = word.trim_chars(joiners)
   start = word.skip(0, joiners)
   shorter = [bare, word.trim_chars(loose_marks), word[start..], word[..start + bare.size]]
-  not shorter.any(form => is_known(form, merged) and not is_doubtful(form, merged))
+  not shorter.any(form => merged.knows(spelling.key(form)) and not is_doubtful(form, merged))
 }
 
 // Its full stop or hyphen is more likely the sentence's, so it's kept only if the word needs it.
@@ -105,10 +105,6 @@ fn is_doubtful(word: Str, merged: Lexicon) -> Bool {
 
 // A full stop or a hyphen at either end may just be punctuation, however the word is listed.
 fn has_loose_end(word: Str) -> Bool { word.trim_chars(loose_marks).size < word.size }
-
-fn is_known(word: Str, merged: Lexicon) -> Bool {
-  not merged.entry(spelling.key(word)).is_unknown()
-}
 
 fn is_from_house(word: Str, merged: Lexicon) -> Bool {
   not merged.entry(spelling.key(word)).house.is_empty()
