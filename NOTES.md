@@ -1,10 +1,12 @@
 # Notes
 
 ## Open questions about the spec
-- Should a small word be said its first way even where that adds a stumble? With `AND  AH0 N D`
-  listed first, "Happy and with love" would stumble under `10101`, though it fits with `AE1 N D`.
-  The ticket on small words makes no exception, but rule 5 forbids that stumble, and the ticket
-  doesn't name it. So for now rule 5 wins, and such a word keeps its stressed way and its note.
+- Should an unknown `take(2)` keep its last bracket? A list reads `take(2)` as a variant of "take",
+  so that blank entry could never be filled in. For now rule 1 wins, and the word is `take(2`.
+- Is an `'s` straight after a separator a word of its own? Rule 14 says not in `Jr.,'s` or `w/'s`,
+  but rule 15 would find the first word of `Yahoo!—'s wonderful`. For now rule 14 wins, and all
+  three are unknown words. A space before the `'s` parts them.
+- Are `‰`, `¶` and `†` read aloud? They're still punctuation unless they're listed.
 
 ## Rules that must always hold
 1. A word that's in neither list is never given a syllable count. Its line's rhythm isn't judged,
@@ -29,6 +31,8 @@
 13. The rule for small words changes nothing in a verse that has none, and doesn't slow it.
 14. A name blank, or a symbol that's read aloud, is never dropped, and the "s" of `'s` is never cut
     off and counted.
+15. A word that I've listed with marks is found with or without spaces around the dash, ellipsis,
+    comma or slash beside it, within README.md's limits.
 
 ## Other rules that a user would notice
 - The first bad line in any file stops the command, with its file and number, and nothing is printed.
@@ -45,28 +49,22 @@
 - A blank house entry doesn't hide the dictionary's pronunciations of that word.
 - Words are matched without regard to case or the style of apostrophe. Accents count.
 - An apostrophe at either end of a word is kept if the word is listed with it, and is otherwise
-  taken for a quotation mark. Other marks are kept in the same way, however many, as in "w/" or
-  "Yahoo!!". Of listed spellings that overlap, a whole word beats its parts, and then the longest wins.
-- An entry that's all marks, such as `???`, is found among marks that touch no letter or digit, as
-  many times as it fits. It's never a piece of a longer blank, or of a longer run of dots or hyphens.
+  taken for a quotation mark.
 - A full stop or a hyphen at either end is kept only if the house lists the word with it, or the
   word is unknown without it. It may just be punctuation, so "Sun." can still be said as "sun" is.
-- Between two letters, only a space, a dash, an ellipsis, a comma or a slash separates words. Any
-  other marks or symbols are part of the word, so "friend(s)" is unknown until it's listed.
-- A listed word is found whether or not there are spaces around the dash, ellipsis, comma or slash
-  beside it, and its own slash will do, as in "w/love". A lone comma or slash between two digits is
-  part of the number, so a listed "1,000" isn't found in "1,000,000".
+- Of listed spellings that overlap, a whole word such as "w/o" beats its parts, however long they are.
+- A listed word's own last slash or dash may lead straight to the next word, as in "w/love".
+- An entry that's all marks is found as many times as it fits. It's never a piece of a longer blank,
+  and one that's all dots or all hyphens is never a piece of a longer run of them.
+- A lone comma or slash between two digits is part of the number, so a listed "1,000" isn't found in
+  "1,000,000".
 - An `'s` stays on whatever it touches, even a separator or bare marks, as in `Jr.,'s` and `***'s`.
-  It's a word of its own after a space, or if it's quoted or opens a quotation or a bracket. A blank
-  keeps any ending with an apostrophe, as in `____'ll`.
-- An unknown word keeps an outer round, square or curly bracket whose partner is inside it, and any
-  marks within that bracket. But `take(2)` is `take(2`, since a list would read `(2)` as a variant.
+  It's a word of its own after a space, or if it's quoted or opens a quotation or a bracket.
+- A name blank keeps any ending with an apostrophe, as in `____'ll`. It stands apart from a symbol
+  that it touches, as in `____&____`, but not from an emoji.
+- An unknown word that keeps a bracket keeps the marks within it too, as in `[*Name*]'s`.
 - A hyphenated word that isn't listed is read as its parts, each with any marks that it's listed
   with. No other word is worked out from another, not even a plural.
-- Numbers, emoji and symbols such as `&` are words, and are unknown until they're listed. So are the
-  full-width and small forms of `&`, `%`, `#` and `@`, each of which needs its own entry.
-- Three or more underscores that touch no letter or digit are a name blank, and each length is a
-  different word. It stands apart from a symbol that it touches, as in `____&____`, but not an emoji.
 - Blank lines don't end a verse. Its number of lines has to be a multiple of its scheme's length,
   and of its number of patterns.
 - Toward a pattern's 1,000 forms, `(0)` counts as two alternatives, and so does `(0|0)`.

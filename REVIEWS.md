@@ -1,5 +1,8 @@
 # Reviews
 
+Since these reviews, the ticket "Read the words that I wrote" has mended bugs 1 to 5 and answered
+question 7. It made bug 6 a limit in README.md, and settled the other questions as they stood.
+
 ## 2027-01-08, at 7b74125
 
 Four bugs, all in how a line is split into words. None was found in choosing pronunciations, forms
