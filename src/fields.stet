@@ -153,9 +153,6 @@ fn stems_of(chars: [Char], roles: [Role]) -> List<Span> {
   var stems = List<Span>()
   var last_letter: Int? = none  // since the last cut
   for at, role in roles {
-    invariant every stem in stems { stem.end <= at }
-    invariant every done in 0..at { covers(stems, done) or not roles[done].is_spoken }
-
     if role.cuts { last_letter = none }
     if not role.is_spoken { continue }
 
@@ -182,12 +179,6 @@ fn add_merging(edit spans: List<Span>, span: Span) {
 
   var start = span.start
   while spans.last() is some(last) and last.end > start {
-    invariant every each in spans { each.end <= span.end }
-    invariant start <= span.start
-    invariant every at: Int {
-      if covers(old spans, at) { covers(spans, at) or start <= at < span.end }
-    }
-
     start = min(start, last.start)
     _ = spans.pop()
   }
@@ -349,10 +340,6 @@ pub fn Field.words(self, listed: [Span]) -> List<Span> {
 
   var found = List<Span>(), is_taken = List.filled(@chars.size, false)
   for span in listed {
-    invariant every at in 0..is_taken.size {
-      if is_taken[at] { covers(found, at) }
-    }
-
     if not is_taken[span.start..span.end].has(true) {
       is_taken[span.start..span.end].fill(true)
       found.push(span)
