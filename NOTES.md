@@ -1,13 +1,5 @@
 # Notes
 
-## Open questions about the spec
-- Should an unknown `take(2)` keep its last bracket? A list reads `take(2)` as a variant of "take",
-  so that blank entry could never be filled in. For now rule 1 wins, and the word is `take(2`.
-- Is an `'s` straight after a separator a word of its own? Rule 14 says not in `Jr.,'s` or `w/'s`,
-  but rule 15 would find the first word of `Yahoo!—'s wonderful`. For now rule 14 wins, and all
-  three are unknown words. A space before the `'s` parts them.
-- Are `‰`, `¶` and `†` read aloud? They're still punctuation unless they're listed.
-
 ## Rules that must always hold
 1. A word that's in neither list is never given a syllable count. Its line's rhythm isn't judged,
    and I get a blank entry to fill in.
