@@ -1,67 +1,6 @@
 // Runs the real main on verses whose patterns offer choices.
 import server/scenarios { CommandResult, run_command, write_file }
-import ./main
-
-const dictionary = """
-  A  AH0
-  A(1)  EY1
-  AND  AH0 N D
-  AND(1)  AE1 N D
-  AS  AE1 Z
-  AS(1)  EH1 Z
-  BIRTHDAY  B ER1 TH D EY2
-  BRIGHT  B R AY1 T
-  CARD  K AA1 R D
-  DAY  D EY1
-  EVERY  EH1 V ER0 IY0
-  EVERY(1)  EH1 V R IY0
-  FINE  F AY1 N
-  FIRE  F AY1 ER0
-  FIRE(1)  F AY1 R
-  HAPPY  HH AE1 P IY0
-  HIGHER  HH AY1 ER0
-  HOME  HH OW1 M
-  I  AY1
-  JOY  JH OY1
-  LOVE  L AH1 V
-  MOTHER  M AH1 DH ER0
-  MY  M AY1
-  OTHER  AH1 DH ER0
-  PLEASANT  P L EH1 Z AH0 N T
-  PRESENT  P R EH1 Z AH0 N T
-  PRESENT(1)  P R IY0 Z EH1 N T
-  SAY  S EY1
-  SEND  S EH1 N D
-  SENT  S EH1 N T
-  SPECIAL  S P EH1 SH AH0 L
-  SWEET  S W IY1 T
-  THE  DH AH0
-  THE(1)  DH AH1
-  THE(2)  DH IY0
-  TO  T UW1
-  TO(1)  T IH0
-  TO(2)  T AH0
-  TODAY  T AH0 D EY1
-  TODAY(1)  T UW0 D EY1
-  TRUE  T R UW1
-  WAY  W EY1
-  WISH  W IH1 SH
-  WISHING  W IH1 SH IH0 NG
-  WONDERFUL  W AH1 N D ER0 F AH0 L
-  YOU  Y UW1
-  """
-
-fn with_tool(scene: fn()) {
-  scenarios.run(main.main, autostart: false, files: [("cmu", dictionary)], scene)
-}
-
-fn expect_report(card: Str, report: Str, exit_code: u8, house: Str = "") {
-  with_tool(() => {
-    write_file("house", house)
-    expect run_command("check -d cmu -H house", input: card)
-      == CommandResult { exit_code, stdout: "{report}\n" }
-  })
-}
+import ./end_to_end/tool { expect_report, with_tool }
 
 test "each line's form is its first note" with scenarios {
   card = """

@@ -1,10 +1,6 @@
 // These tests run the real main on a simulated machine.
 import server/scenarios { CommandResult, run_command, write_file }
-import ./samples
-
-fn with_tool(scene: fn()) {
-  scenarios.run(main, autostart: false, files: [("cmu", samples.dictionary)], scene)
-}
+import ./end_to_end/tool { with_tool }
 
 test "merge prints both lists as one" with scenarios {
   with_tool(() => {
@@ -205,14 +201,11 @@ test "a file whose lines end in a bare CR isn't taken for one long comment" with
   })
 }
 
-const short_words = "CAT  K AE1 T\nDAY  D EY1\nDOG  D AO1 G\nHAT  HH AE1 T\nLOVE  L AH1 V\n"
-
 test "a scheme that checks no rhyme stops the command" with scenarios {
   with_tool(() => {
     (written, scheme) = each(("AB Slip", "AB"), ("A B A B", "A"), ("Love", "Love"))
-    write_file("words", short_words)
     write_file("card", "@ 1 AA Good\ncat\nhat\n@ 1 {written}\ncat\ndog\nday\nlove\n")
-    expect run_command("check -d words card") == CommandResult {
+    expect run_command("check -d cmu card") == CommandResult {
       exit_code: 2,
       stderr: "verse: card:4: the scheme {scheme} checks no rhyme:"
         + " write it in full without spaces, as ABAB, or as X for no rhyme\n",
@@ -222,9 +215,8 @@ test "a scheme that checks no rhyme stops the command" with scenarios {
 
 test "a scheme with one rhyme, or of just X and -, is accepted with any title" with scenarios {
   with_tool(() => {
-    write_file("words", short_words)
     write_file("card", "@ 1 AbCB Love\ndog\ncat\nday\nhat\n@ 1 x- A B\ndog\nlove\n")
-    expect run_command("check -d words card") == CommandResult {
+    expect run_command("check -d cmu card") == CommandResult {
       stdout: """
         card:1: Love
             2 A  dog

@@ -1,34 +1,6 @@
 // Runs the real main on verses whose words have marks in or around them.
-import server/scenarios { CommandResult, run_command, write_file }
-import ./main
-
-const dictionary = """
-  DAY  D EY1
-  DEAR  D IH1 R
-  FRIEND  F R EH1 N D
-  HE  HH IY1
-  LOVE  L AH1 V
-  ME  M IY1
-  MOM  M AA1 M
-  MOM'S  M AA1 M Z
-  NAME  N EY1 M
-  O  OW1
-  S  EH1 S
-  SAY  S EY1
-  W  D AH1 B AH0 L Y UW0
-  WE  W IY1
-  WHAM  W AE1 M
-  YAHOO  Y AA1 HH UW0
-  YOU  Y UW1
-  """
-
-fn expect_report(card: Str, report: Str, exit_code: u8, house: Str = "") {
-  scenarios.run(main.main, autostart: false, files: [("cmu", dictionary)], () => {
-    write_file("house", house)
-    expect run_command("check -d cmu -H house", input: card)
-      == CommandResult { exit_code, stdout: "{report}\n" }
-  })
-}
+import server/scenarios
+import ./end_to_end/tool { expect_report }
 
 test "a full-width symbol is a word" with scenarios {
   card = """
@@ -51,7 +23,7 @@ test "a full-width symbol is a word" with scenarios {
     ％
     """
 
-  expect_report(card, report, 1, house: "＆  AH0 N D")
+  expect_report(card, report, exit_code: 1, house: "＆  AH0 N D")
 }
 
 test "a blank for a name is an unknown word" with scenarios {
@@ -83,7 +55,7 @@ test "a blank for a name is an unknown word" with scenarios {
     ___
     """
 
-  expect_report(card, report, 1)
+  expect_report(card, report, exit_code: 1)
 }
 
 test "a word with marks before its 's stays whole" with scenarios {
@@ -119,7 +91,7 @@ test "a word with marks before its 's stays whole" with scenarios {
     ____'s
     """
 
-  expect_report(card, report, 1)
+  expect_report(card, report, exit_code: 1)
 }
 
 test "an unknown word keeps a bracket whose partner is inside it" with scenarios {
@@ -157,7 +129,7 @@ test "an unknown word keeps a bracket whose partner is inside it" with scenarios
     zed
     """
 
-  expect_report(card, report, 1, house: "mom(s  M AA1 M Z")
+  expect_report(card, report, exit_code: 1, house: "mom(s  M AA1 M Z")
 }
 
 test "a listed word may be all marks" with scenarios {
@@ -184,7 +156,7 @@ test "a listed word may be all marks" with scenarios {
     ______
     """
 
-  expect_report(card, report, 1, house: "____  N EY1 M\n???  N EY1 M")
+  expect_report(card, report, exit_code: 1, house: "____  N EY1 M\n???  N EY1 M")
 }
 
 test "a listed word keeps all of its marks" with scenarios {
@@ -210,7 +182,7 @@ test "a listed word keeps all of its marks" with scenarios {
     3 lines: 0 stumbles, 0 missed rhymes, 0 unknown words
     """
 
-  expect_report(card, report, 0, house: "Yahoo!  Y AA1 HH UW0\nYahoo!!  Y AA0 HH UW1")
+  expect_report(card, report, exit_code: 0, house: "Yahoo!  Y AA1 HH UW0\nYahoo!!  Y AA0 HH UW1")
 }
 
 test "a listed word keeps its marks when it's joined to its neighbor" with scenarios {
@@ -245,5 +217,5 @@ test "a listed word keeps its marks when it's joined to its neighbor" with scena
     7 lines: 0 stumbles, 0 missed rhymes, 0 unknown words
     """
 
-  expect_report(card, report, 0, house: "Yahoo!  Y AA0 HH UW1\nw/o  W IH0 TH AW1 T")
+  expect_report(card, report, exit_code: 0, house: "Yahoo!  Y AA0 HH UW1\nw/o  W IH0 TH AW1 T")
 }

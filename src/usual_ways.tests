@@ -1,74 +1,6 @@
 // Runs the real main on verses with small words.
-import server/scenarios { CommandResult, run_command, write_file }
-import ./main
-
-const dictionary = """
-  A  AH0
-  A(1)  EY1
-  ALL  AO1 L
-  AND  AH0 N D
-  AND(1)  AE1 N D
-  BRIGHT  B R AY1 T
-  BRING  B R IH1 NG
-  CARD  K AA1 R D
-  CHEER  CH IH1 R
-  DAY  D EY1
-  DEAR  D IH1 R
-  EVERY  EH1 V ER0 IY0
-  EVERY(1)  EH1 V R IY0
-  FOR  F AO1 R
-  FOR(1)  F ER0
-  HAPPY  HH AE1 P IY0
-  HOME  HH OW1 M
-  HOPE  HH OW1 P
-  I  AY1
-  IN  IH0 N
-  IN(1)  IH1 N
-  IS  IH1 Z
-  IS(1)  IH0 Z
-  JOY  JH OY1
-  LOVE  L AH1 V
-  ME  M IY1
-  MY  M AY1
-  NEED  N IY1 D
-  OUR  AW1 ER0
-  OUR(1)  AW1 R
-  READ  R EH1 D
-  READ(1)  R IY1 D
-  SAY  S EY1
-  SEND  S EH1 N D
-  SPECIAL  S P EH1 SH AH0 L
-  THE  DH AH0
-  THE(1)  DH AH1
-  THE(2)  DH IY0
-  THIS  DH IH1 S
-  THIS(1)  DH IH0 S
-  TO  T UW1
-  TO(1)  T IH0
-  TO(2)  T AH0
-  TODAY  T AH0 D EY1
-  TODAY(1)  T UW0 D EY1
-  TRUE  T R UW1
-  WAY  W EY1
-  WISH  W IH1 SH
-  WISHING  W IH1 SH IH0 NG
-  WITH  W IH1 DH
-  WITH(1)  W IH1 TH
-  WITH(2)  W IH0 TH
-  WITH(3)  W IH0 DH
-  YEAR  Y IH1 R
-  YOU  Y UW1
-  YOUR  Y AO1 R
-  YOUR(1)  Y UH1 R
-  """
-
-fn expect_report(card: Str, report: Str, exit_code: u8, house: Str = "") {
-  scenarios.run(main.main, autostart: false, files: [("cmu", dictionary)], () => {
-    write_file("house", house)
-    expect run_command("check -d cmu -H house", input: card)
-      == CommandResult { exit_code, stdout: "{report}\n" }
-  })
-}
+import server/scenarios
+import ./end_to_end/tool { expect_report }
 
 test "small words show their first stresses, and get no notes" with scenarios {
   card = """
