@@ -1,6 +1,6 @@
 // Runs the real main on verses with small words.
 import server/scenarios
-import ./end_to_end/tool { expect_report }
+import ./tool { expect_report }
 
 test "small words show their first stresses, and get no notes" with scenarios {
   card = """
@@ -47,7 +47,7 @@ test "a word with a longer way keeps its note" with scenarios {
   expect_report(card, report, exit_code: 0)
 }
 
-test "a last word is chosen as before, for the rhyme or the beat" with scenarios {
+test "a small word that ends its line is chosen for the rhyme or the beat" with scenarios {
   card = """
     @ 01010101 AA Last words
     I read the card for all you need,
@@ -111,7 +111,7 @@ test "small words don't change a line's form" with scenarios {
   expect_report(card, report, exit_code: 0)
 }
 
-test "faults and unknown words are still reported" with scenarios {
+test "small words don't hide a stumble, a missed rhyme or an unknown word" with scenarios {
   card = """
     @ 01010101 AABB Faults
     Wishing you joy for all the year,

@@ -1,6 +1,6 @@
 // Runs the real main on verses whose words have marks in or around them.
 import server/scenarios
-import ./end_to_end/tool { expect_report }
+import ./tool { expect_report }
 
 test "a full-width symbol is a word" with scenarios {
   card = """
