@@ -38,8 +38,6 @@ test "a damaged verse is reported on or refused, and never panics" (position: u1
   _ = report_on(card, samples.merged()).text() catch _ { return }
 }
 
-// The claims begin once punctuation is blanked out and end at the counts, so this starts from the
-// raw text and reads what's printed.
 table SampleWord | text: Str | blank: Str {
   known          | "Happy"   | ""
   rhyming        | "CAT"     | ""
@@ -60,6 +58,8 @@ table Separator | text: Str {
   new_line      | ".\n"
 }
 
+// The claims don't say where a line is cut into words, or that each fault is printed. So this
+// starts from the raw text and reads the report.
 test "the report shows each unknown word, stumble and missed rhyme of the text" (
   parts: List<(Separator, SampleWord)>,
 ) {

@@ -97,9 +97,11 @@ pub const dictionary = """
   YOUR(1)  Y UH1 R
   """
 
-pub fn merged(house: Str = "") -> Lexicon {
+pub fn lexicon_of(dictionary_list: Str, house_list: Str) -> Lexicon {
   var lexicon = Lexicon.new()
-  lexicon.merge(word_lists.parse(dictionary), :dictionary)
-  lexicon.merge(word_lists.parse(house), :house)
+  lexicon.merge(word_lists.parse(dictionary_list), :dictionary)
+  lexicon.merge(word_lists.parse(house_list), :house)
   lexicon
 }
+
+pub fn merged(house: Str = "") -> Lexicon { lexicon_of(dictionary, house) }

@@ -1,8 +1,7 @@
+import ./samples
+
 fn merged(dictionary: Str, house: Str = "") -> Text {
-  var lexicon = Lexicon.new()
-  lexicon.merge(parse(dictionary), :dictionary)
-  lexicon.merge(parse(house), :house)
-  format(lexicon)
+  format(samples.lexicon_of(dictionary, house))
 }
 
 test "a variant number can be written in each of the usual ways" {

@@ -1,21 +1,39 @@
 import ./pronunciations
 import ./samples
-import ./word_lists
+
+// Lists these words. Each is said AH1 by the dictionary, and OW1 by the house.
+fn listing(dictionary: Str = "", house: Str = "") -> Lexicon {
+  samples.lexicon_of(
+    dictionary.words().map(word => "{word}  AH1").join("\n"),
+    house.words().map(word => "{word}  OW1").join("\n"),
+  )
+}
+
+// Lists even the spellings that a word list can't hold, such as ";;;" and "a(2)".
+fn listing_any(house: Str) -> Lexicon {
+  var merged = Lexicon.new()
+  for word in house.words() { merged.add(word, pronunciations.parse(["OW1"]), :house) }
+  merged
+}
 
 // Returns the line's words, with a question mark before each that's unknown. The house lists the
 // words in `house`.
 fn split(line: Str, house: Str = "") -> Text {
-  var merged = Lexicon.new()
-  for word in "love you you're 'tis lovin' in in. a.m. x-ray café".words() {
-    merged.merge(word_lists.parse("{word} AH1"), :dictionary)
-  }
-
-  for word in house.words() { merged.merge(word_lists.parse("{word} OW1"), :house) }
-
-  look_up(line, merged)
+  look_up(line, listing("love you you're 'tis lovin' in in. a.m. x-ray café", house))
     .map(word => "{if word.entry.is_unknown() { "?" } else { "" }}{word.text}")
     .join(" ")
 }
+
+const separators: List<Text> = ["—", "–", "--", "---", "…", "...", ",", "/"]
+const other_marks: List<Text> = ["!", "?", ":", "*", "(", ")", "]", "“", "”", "\"", "'", "."]
+
+// Returns every run of up to `most` of these marks.
+fn runs_of(marks: [Text], most: Int) -> List<Text> {
+  if most == 0 { return [""] }
+  runs_of(marks, most - 1).flat_map(run => marks.map(mark => run + mark)) + [""]
+}
+
+// --- Where a line is cut ---
 
 test "punctuation separates words" {
   expect split("“Love,” (you)!") == "Love you"
@@ -24,33 +42,9 @@ test "punctuation separates words" {
   expect split("* * * ... '").is_empty()
 }
 
-test "an apostrophe is kept if the word is listed with it" {
-  expect split("’Tis lovin’, you’re") == "'Tis lovin' you're"
-  expect split("‘love’ 'you.' ''tis'") == "love you 'tis"
-}
-
-test "a full stop is kept only if the word needs it" { expect split("in. a.m.,") == "in a.m." }
-
-test "a hyphenated word that isn't listed is read as its parts" {
-  expect split("x-ray love-you you-zorp-'tis") == "x-ray love you you ?zorp 'tis"
-}
-
-test "numbers and symbols are words" {
-  expect split("40th, 1,000 & $5 #1 ❤\u{fe0f} 3:30") == "?40th ?1,000 ?& ?$5 ?#1 ?❤ ?3:30"
-}
-
-test "a word isn't guessed from one like it" {
-  expect split("loves love's cafe CAFÉ") == "?loves ?love's ?cafe CAFÉ"
-}
-
-test "no letter or digit is dropped" (line: Text) {
-  expect split(line).bytes.filter(byte => byte.is_letter() or byte.is_digit())
-    == line.bytes.filter(byte => byte.is_letter() or byte.is_digit())
-}
-
 // A piece of a word may well be listed, as every letter is, and would then be counted.
 test "only a space, a dash, an ellipsis, a comma or a slash cuts a run of letters in two" {
-  merged = Lexicon.new()
+  merged = listing()
   for code in 0..0x2_0000 {
     mark = Char.of(u32(code)) else continue
     if not mark.is_space() and not unicode.is_punctuation_or_symbol(mark) { continue }
@@ -60,32 +54,47 @@ test "only a space, a dash, an ellipsis, a comma or a slash cuts a run of letter
   }
 }
 
-table Mark | text: Str {
-  bare     | ""
-  stop     | "."
-  quote    | "’"
-  hyphen   | "-"
-  slash    | "/"
-  bang     | "!"
-  bracket  | ")"
+test "marks between two letters cut them apart just if a separator or a hyphen is among them" {
+  merged = listing()
+  for run in runs_of(other_marks + ["___", "&", "❤", "—", "…", ",", "/", "-"], 3) {
+    found = look_up("a{run}b", merged).map(word => word.text)
+    is_cut = ["—", "…", "..", ",", "/", "-"].any(mark => run.contains(mark))
+    expect if is_cut { found.size > 1 } else { found == ["a{run}b"] }
+  }
 }
 
-table Setting | before: Str | after: Str {
-  alone       | ""          | ""
-  in_list     | "so "       | ", so"
-  quoted      | "“"         | "”"
-  sentence    | "("         | "?)"
+// --- Apostrophes, full stops and hyphens ---
+
+test "an apostrophe is kept if the word is listed with it" {
+  expect split("’Tis lovin’, you’re") == "'Tis lovin' you're"
+  expect split("‘love’ 'you.' ''tis'") == "love you 'tis"
 }
 
-test "a house entry comes first wherever a verse has its spelling" {
-  word = "{each(Mark.all).text}a{each(Mark.all).text}b{each(Mark.all).text}"
-  setting = each(Setting.all)
+test "a full stop is kept only if the word needs it" { expect split("in. a.m.,") == "in a.m." }
 
-  var merged = Lexicon.new()
-  merged.merge(word_lists.parse("a AH1\nb AH1\nab AH1\n{word} AH1"), :dictionary)
-  merged.merge(word_lists.parse("{word} OW1"), :house)
-  found = look_up("{setting.before}{word}{setting.after}", merged).filter(each => each.text != "so")
-  expect found.map(each => each.entry.alternates()[0].text()) == ["OW1"]
+test "a word that the house lists with several full stops can still be said as the plain one" {
+  [word] = look_up("cat...", samples.merged("cat...  K AA1 T")) else panic("expected one word")
+  expect word.entry.alternates().map(each => each.text()) == ["K AA1 T", "K AE1 T"]
+}
+
+test "a dictionary's spelling doesn't take a mark that's just punctuation from a house word" {
+  merged = listing("/slash 'em.", house: "slash em.")
+  expect look_up("hack/slash 'em.", merged).map(word => word.text) == ["hack", "slash", "em."]
+}
+
+test "a hyphenated word that isn't listed is read as its parts" {
+  expect split("x-ray love-you you-zorp-'tis") == "x-ray love you you ?zorp 'tis"
+}
+
+test "a part of a hyphenated word keeps its listed marks, but parts aren't put together" {
+  expect split("Yahoo!-love love-x-ray love-you", house: "Yahoo! love-")
+    == "Yahoo! love love ?x ?ray love you"
+}
+
+// --- Numbers and symbols ---
+
+test "numbers and symbols are words" {
+  expect split("40th, 1,000 & $5 #1 ❤\u{fe0f} 3:30") == "?40th ?1,000 ?& ?$5 ?#1 ?❤ ?3:30"
 }
 
 test "a symbol is a word in every width, and is unknown until it's listed as it was typed" {
@@ -97,8 +106,11 @@ test "a symbol is a word in every width, and is unknown until it's listed as it 
   }
 }
 
-const separators: List<Text> = ["—", "–", "--", "---", "…", "...", ",", "/"]
-const other_marks: List<Text> = ["!", "?", ":", "*", "(", ")", "]", "“", "”", "\"", "'", "."]
+test "a listed number isn't found inside a longer one" {
+  expect split("1,000,000 1/2/27 1/2—1,000", house: "1,000 1/2") == "?1,000,000 ?1/2/27 1/2 1,000"
+}
+
+// --- Underscores for a name ---
 
 test "three or more underscores are a word, whatever marks are around them" {
   blank = "_".repeat(each(3, 4, 40))
@@ -120,19 +132,10 @@ test "underscores are punctuation if they're few, or touch a letter or a digit" 
   expect split("_ __ __love__ ___you___ 5____ _*_*_ ***") == "love you ?5"
 }
 
-// Returns every run of up to `most` of these marks.
-fn runs_of(marks: [Text], most: Int) -> List<Text> {
-  if most == 0 { return [""] }
-  runs_of(marks, most - 1).flat_map(run => marks.map(mark => run + mark)) + [""]
-}
+// --- Endings such as 's ---
 
-test "marks between two letters cut them apart just if a separator or a hyphen is among them" {
-  merged = Lexicon.new()
-  for run in runs_of(other_marks + ["___", "&", "❤", "—", "…", ",", "/", "-"], 3) {
-    found = look_up("a{run}b", merged).map(word => word.text)
-    is_cut = ["—", "…", "..", ",", "/", "-"].any(mark => run.contains(mark))
-    expect if is_cut { found.size > 1 } else { found == ["a{run}b"] }
-  }
+test "a word isn't guessed from one like it" {
+  expect split("loves love's cafe CAFÉ") == "?loves ?love's ?cafe CAFÉ"
 }
 
 test "the s of 's is never cut off and counted" {
@@ -161,6 +164,8 @@ test "an s that's quoted, or begins a quotation, is a word of its own" {
   expect split("'s “'S ('s') love—'s' love,“'s", house: "s") == "s S s love s love s"
 }
 
+// --- The brackets of unknown words ---
+
 test "an unknown word keeps just the outer brackets whose partners are inside it" {
   (open, close) = each(("(", ")"), ("[", "]"), ("\{", "}"), ("\{\{", "}}"), ("[*", "*]"))
   word = each("a{open}b{close}", "{open}a{close}b", "{open}a{close}{open}b{close}", "ab")
@@ -180,22 +185,31 @@ test "an unknown word doesn't end in what would be read as a variant number" {
   expect split("love(2) love(2b)") == "?love(2 ?love(2b)"
 }
 
-const scraps: List<Text> = [
-  "a", "love", "s", "'s", "2", "(2)", "&", "❤", "____", "_", "-", ";;;", " ",
-]
-  + other_marks
-  + separators
+// --- Words that are listed with marks ---
 
-fn line_of(picks: [u8]) -> Text { picks.map(pick => scraps[pick % scraps.size]).join("") }
+table Mark | text: Str {
+  bare     | ""
+  stop     | "."
+  quote    | "’"
+  hyphen   | "-"
+  slash    | "/"
+  bang     | "!"
+  bracket  | ")"
+}
 
-test "filling in a line's blank entries leaves no word unknown" (picks: List<u8>) {
-  line = line_of(picks)
-  var merged = Lexicon.new()
-  for word in look_up(line, merged) {
-    merged.merge(word_lists.parse("{spelling.key(word.text)}  AH1"), :house)
-  }
+table Setting | before: Str | after: Str {
+  alone       | ""          | ""
+  in_list     | "so "       | ", so"
+  quoted      | "“"         | "”"
+  sentence    | "("         | "?)"
+}
 
-  expect not look_up(line, merged).any(word => word.entry.is_unknown())
+test "a house entry comes first wherever a verse has its spelling" {
+  word = "{each(Mark.all).text}a{each(Mark.all).text}b{each(Mark.all).text}"
+  setting = each(Setting.all)
+  merged = listing("a b ab {word}", house: word)
+  found = look_up("{setting.before}{word}{setting.after}", merged).filter(each => each.text != "so")
+  expect found.map(each => each.entry.alternates()[0].text()) == ["OW1"]
 }
 
 test "a house word keeps all the marks that it's listed with, at either end" {
@@ -226,11 +240,6 @@ test "a listed word is never found in part of a blank, an ellipsis or a dash" {
   expect split("_____ ... .. --- -- in... in....", house: "_ ____ . - in.") == "?_____ in in"
 }
 
-test "a word that the house lists with several full stops can still be said as the plain one" {
-  [word] = look_up("cat...", samples.merged("cat...  K AA1 T")) else panic("expected one word")
-  expect word.entry.alternates().map(each => each.text()) == ["K AA1 T", "K AE1 T"]
-}
-
 test "a listed word is found with or without spaces around the separator beside it" {
   house =
     "Yahoo! Wow!! ¡hola! *star* w/o w/ friend(s) (s)he and/or 'em' Dr. x-ray! 3:30pm ??? :-) ____"
@@ -251,37 +260,37 @@ test "a listed word's own slash or hyphen may lead straight to the next word" {
     == "w/ love w/o pre- love ?pre love"
 }
 
-test "a part of a hyphenated word keeps its listed marks, but parts aren't put together" {
-  expect split("Yahoo!-love love-x-ray love-you", house: "Yahoo! love-")
-    == "Yahoo! love love ?x ?ray love you"
+// --- What holds for any line ---
+
+test "no letter or digit is dropped" (line: Text) {
+  expect split(line).bytes.filter(byte => byte.is_letter() or byte.is_digit())
+    == line.bytes.filter(byte => byte.is_letter() or byte.is_digit())
 }
 
-test "a listed number isn't found inside a longer one" {
-  expect split("1,000,000 1/2/27 1/2—1,000", house: "1,000 1/2") == "?1,000,000 ?1/2/27 1/2 1,000"
+const scraps: List<Text> = [
+  "a", "love", "s", "'s", "2", "(2)", "&", "❤", "____", "_", "-", ";;;", " ",
+]
+  + other_marks
+  + separators
+
+fn line_of(picks: [u8]) -> Text { picks.map(pick => scraps[pick % scraps.size]).join("") }
+
+test "filling in a line's blank entries leaves no word unknown" (picks: List<u8>) {
+  line = line_of(picks)
+  blanks = look_up(line, listing()).map(word => spelling.key(word.text))
+  expect not look_up(line, listing(house: blanks.join(" "))).any(word => word.entry.is_unknown())
 }
 
 test "the words are pieces of the line in order, and none overlap" (
   picks: List<u8>,
   listed: List<(u8, u8, u8)>,
 ) {
-  var merged = Lexicon.new()
-  for (a, b, c) in listed {
-    for word in "{line_of([a, b])} {line_of([a, b, c])}".words() {
-      merged.add(word, pronunciations.parse(["AH1"]), :house)
-    }
-  }
-
+  merged =
+    listing_any(listed.map(((a, b, c)) => "{line_of([a, b])} {line_of([a, b, c])}").join(" "))
   var rest = line_of(picks + listed.flat_map(((a, b, c)) => [a, b, c]))
   for word in look_up(copy rest, merged) {
     (skipped, after) = rest.cut_text(word.text)
     expect after is not none and skipped.chars.all(char => char == ' ' or is_mark(char))
     rest = after else ""
   }
-}
-
-test "a dictionary's spelling doesn't take a mark that's just punctuation from a house word" {
-  var merged = Lexicon.new()
-  merged.merge(word_lists.parse("/slash AH1\n'em. AH1"), :dictionary)
-  merged.merge(word_lists.parse("slash OW1\nem. OW1"), :house)
-  expect look_up("hack/slash 'em.", merged).map(word => word.text) == ["hack", "slash", "em."]
 }
