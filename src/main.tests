@@ -104,6 +104,49 @@ test "an unknown word gets one blank entry, which the house can fill in" with sc
   })
 }
 
+test "check reads files and standard input in order, however their lines end" with scenarios {
+  with_tool(() => {
+    write_file(
+      "first.txt",
+      "\u{feff}@ 1 AA Two couplets\r\ncat\r\nhat\r\n\r\n;;; The second\r\nday\r\nsay\r\n",
+    )
+    write_file("last.txt", "@ 1 AA\nday\nday")
+    piped = "@ 1 AAA Odd one out\ndog\ncat\nhat\n"
+    expect run_command("check -d cmu first.txt - last.txt", input: piped) == CommandResult {
+      exit_code: 1,
+      stdout: """
+        first.txt:1: Two couplets
+            2 A  cat
+                 1
+            3 A  hat
+                 1
+            6 A  day
+                 1
+            7 A  say
+                 1
+
+        -:1: Odd one out
+            2 A  dog
+                 1
+                 missed rhyme: "dog" (D AO1 G) lacks the rhyme AE T of "cat" on line 3
+            3 A  cat
+                 1
+            4 A  hat
+                 1
+
+        last.txt:1: untitled
+            2 A  day
+                 1
+            3 A  day
+                 1
+
+        9 lines: 0 stumbles, 1 missed rhyme, 0 unknown words
+
+        """,
+    }
+  })
+}
+
 test "a bad verse file stops the command before anything is printed" with scenarios {
   with_tool(() => {
     write_file("good", "@ 1 X\ncat")

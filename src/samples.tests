@@ -4,8 +4,10 @@ import ./word_lists
 
 // Its "the" is never stressed, since many tests need a word that can't take a strong beat.
 pub const dictionary = """
+  'TIS  T IH1 Z
   A  AH0
   A(1)  EY1
+  A.M.  EY2 EH1 M
   ALL  AO1 L
   AND  AH0 N D
   AND(1)  AE1 N D
@@ -38,6 +40,7 @@ pub const dictionary = """
   I  AY1
   IN  IH0 N
   IN(1)  IH1 N
+  IN.  IH1 N CH
   IS  IH1 Z
   IS(1)  IH0 Z
   JOY  JH OY1
@@ -67,7 +70,9 @@ pub const dictionary = """
   SEND  S EH1 N D
   SENT  S EH1 N T
   SPECIAL  S P EH1 SH AH0 L
+  SUN  S AH1 N
   SWEET  S W IY1 T
+  TAKE  T EY1 K
   THE  DH AH0
   THIS  DH IH1 S
   THIS(1)  DH IH0 S
@@ -90,6 +95,7 @@ pub const dictionary = """
   WITH(2)  W IH0 TH
   WITH(3)  W IH0 DH
   WONDERFUL  W AH1 N D ER0 F AH0 L
+  X-RAY  EH1 K S R EY2
   YAHOO  Y AA1 HH UW0
   YEAR  Y IH1 R
   YOU  Y UW1

@@ -85,3 +85,26 @@ test "a form with no beats, or too many forms, stops the command" with scenarios
     }
   })
 }
+
+test "a word with no vowel takes no beat, and a line with no words has the shortest form"
+    with scenarios {
+  card = """
+    @ (0)1 X Silent
+    Hmm, the day
+    ...
+    """
+  report = """
+    -:1: Silent
+        2 -  Hmm  the  day
+             -    0    1
+             read as 01
+        3 -
+
+             ^
+             read as 1
+             stumble: strong beat 1 needs a syllable at the end of the line
+
+    2 lines: 1 stumble, 0 missed rhymes, 0 unknown words
+    """
+  expect_report(card, report, exit_code: 1)
+}

@@ -170,3 +170,30 @@ test "a small word gets a note only to avoid a stumble, and carets follow what's
     """
   expect_report(card, report, exit_code: 1)
 }
+
+test "a word is said another way to save a stumble, but never at the cost of one" with scenarios {
+  card = """
+    @ 10101 X A strong and
+    Happy and with love
+    @ 01/01010 AA One way for beat and rhyme
+    We sent
+    Present the present
+    """
+  report = """
+    -:1: A strong and
+        2 -  Happy  and  with  love
+             10     1    1     1
+             say "and" as AE1 N D
+
+    -:3: One way for beat and rhyme
+        4 A  We  sent
+             1   1
+        5 A  Present  the  present
+             01       0    10
+             say "Present" as P R IY0 Z EH1 N T
+             missed rhyme: "present" (P R EH1 Z AH0 N T) lacks the rhyme EH N T of "sent" on line 4
+
+    3 lines: 0 stumbles, 1 missed rhyme, 0 unknown words
+    """
+  expect_report(card, report, exit_code: 1)
+}

@@ -41,3 +41,14 @@ test "a scheme with one rhyme, or of just X and -, is accepted with any title" w
     }
   })
 }
+
+test "a verse that's too short for its scheme stops the command" with scenarios {
+  with_tool(() => {
+    write_file("good.txt", "@ 1 AA\nday\nsay\n")
+    write_file("short.txt", ";;; A line is lost\n@ 1 ABAB\nday\nsay\nday\n")
+    expect run_command("check -d cmu good.txt short.txt") == CommandResult {
+      exit_code: 2,
+      stderr: "verse: short.txt:2: the rhyme scheme is for 4 lines at a time, but the verse has 3\n",
+    }
+  })
+}

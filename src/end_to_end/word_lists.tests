@@ -37,6 +37,28 @@ test "every list that's named is merged, the house's first and then in order" wi
   })
 }
 
+test "case, apostrophes, variant numbers and blank entries make no difference to a merge"
+    with scenarios {
+  with_tool(() => {
+    write_file("big.txt", "YOU'RE  Y UH1 R\nAUNT  AE1 N T\nAUNT(1)  AO1 N T\nDAY  D EY1\n")
+    write_file("small.txt", "AUNT  EY1 N T\nDAY  D EY1\n")
+    write_file("one.txt", ";;; Ours\nyou’re  Y AO1 R\naunt(7)  AO1 N T\nday\n")
+    write_file("two.txt", "Aunt  AA1 N T\naunt  ao1 n t\n")
+    expect run_command("merge -d big.txt -d small.txt -H one.txt -H two.txt") == CommandResult {
+      stdout: """
+        aunt  AO1 N T
+        aunt(2)  AA1 N T
+        aunt(3)  AE1 N T
+        aunt(4)  EY1 N T
+        day  D EY1
+        you're  Y AO1 R
+        you're(2)  Y UH1 R
+
+        """,
+    }
+  })
+}
+
 test "a slip in a house entry stops the command" with scenarios {
   with_tool(() => {
     (entry, sound) = each(("nana N AE1 N AHO", "AHO"), ("mary ann M EH1 R IY0 AE1 N", "ann"))

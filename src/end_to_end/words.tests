@@ -219,3 +219,83 @@ test "a listed word keeps its marks when it's joined to its neighbor" with scena
 
   expect_report(card, report, exit_code: 0, house: "Yahoo!  Y AA0 HH UW1\nw/o  W IH0 TH AW1 T")
 }
+
+test "an apostrophe, a full stop or a hyphen is kept only as the lists call for" with scenarios {
+  house = "Sun.  S AH1 N D EY2"
+  card = """
+    @ 01 X Marks at the ends
+    ‘’Tis love’
+    true-love
+    a.m.,
+    the sun.
+    @ 10 X
+    x-ray
+    Sun.
+    love in.
+    """
+  report = """
+    -:1: Marks at the ends
+        2 -  'Tis  love
+             1     1
+        3 -  true  love
+             1     1
+        4 -  a.m.
+             21
+        5 -  the  sun.
+             0    1
+             say "sun." as S AH1 N
+
+    -:6: untitled
+        7 -  x-ray
+             12
+        8 -  Sun.
+             12
+        9 -  love  in
+             1     0
+
+    7 lines: 0 stumbles, 0 missed rhymes, 0 unknown words
+    """
+  expect_report(card, report, exit_code: 0, house: house)
+}
+
+test "a variant number, an 's after a comma and other odd marks are read as the limits say"
+    with scenarios {
+  house = "w/  W IH1 DH\n1,000  TH AW1 Z AH0 N D\nJr.  JH UW1 N Y ER0"
+  card = """
+    @ 01 X Odd marks
+    take(2)
+    Jr.,'s day
+    love † you
+    w/love
+    1,000,000 1,000
+    love.”We
+    """
+  report = """
+    -:1: Odd marks
+        2 -  take(2
+             ?
+             rhythm not checked: the line has an unknown word
+        3 -  Jr.,'s  day
+             ?       1
+             rhythm not checked: the line has an unknown word
+        4 -  love  you
+             1     1
+        5 -  w/  love
+             1   1
+        6 -  1,000,000  1,000
+             ?          10
+             rhythm not checked: the line has an unknown word
+        7 -  love.”We
+             ?
+             rhythm not checked: the line has an unknown word
+
+    6 lines: 0 stumbles, 0 missed rhymes, 4 unknown words
+
+    ;;; Copy these to your house list, and add their sounds.
+    take(2
+    jr.,'s
+    1,000,000
+    love.”we
+    """
+  expect_report(card, report, exit_code: 1, house: house)
+}
