@@ -21,7 +21,7 @@
 12. The stresses that I'm shown are those that the line was judged by, and a word that's said any
     way but its first has a `say` note.
 13. The rule for small words changes nothing in a verse that has none, and doesn't slow it.
-14. A name blank, or a symbol that's read aloud, is never dropped, and the "s" of `'s` is never cut
+14. A name slot, or a symbol that's read aloud, is never dropped, and the "s" of `'s` is never cut
     off and counted.
 15. A word that I've listed with marks is found with or without spaces around the dash, ellipsis,
     comma or slash beside it, within README.md's limits.
@@ -46,13 +46,13 @@
   word is unknown without it. It may just be punctuation, so "Sun." can still be said as "sun" is.
 - Of listed spellings that overlap, a whole word such as "w/o" beats its parts, however long they are.
 - A listed word's own last slash or dash may lead straight to the next word, as in "w/love".
-- An entry that's all marks is found as many times as it fits. It's never a piece of a longer blank,
+- An entry that's all marks is found as many times as it fits. It's never a piece of a longer slot,
   and one that's all dots or all hyphens is never a piece of a longer run of them.
 - A lone comma or slash between two digits is part of the number, so a listed "1,000" isn't found in
   "1,000,000".
 - An `'s` stays on whatever it touches, even a separator or bare marks, as in `Jr.,'s` and `***'s`.
   It's a word of its own after a space, or if it's quoted or opens a quotation or a bracket.
-- A name blank keeps any ending with an apostrophe, as in `____'ll`. It stands apart from a symbol
+- A name slot keeps any ending with an apostrophe, as in `____'ll`. It stands apart from a symbol
   that it touches, as in `____&____`, but not from an emoji.
 - An unknown word that keeps a bracket keeps the marks within it too, as in `[*Name*]'s`.
 - A hyphenated word that isn't listed is read as its parts, each with any marks that it's listed

@@ -15,15 +15,15 @@ spec fn covers(spans: [Span], at: Int) -> Bool {
 }
 
 // Three or more underscores that touch no letter or digit.
-spec fn is_name_blank(chars: [Char], span: Span) -> Bool {
+spec fn is_name_slot(chars: [Char], span: Span) -> Bool {
   0 <= span.start
     and span.start + 3 <= span.end <= chars.size
     and every at in span.start..span.end { chars[at] == '_' }
-    and bounds_blank(chars.get(span.start - 1))
-    and bounds_blank(chars.get(span.end))
+    and bounds_slot(chars.get(span.start - 1))
+    and bounds_slot(chars.get(span.end))
 }
 
-spec fn bounds_blank(neighbor: Char?) -> Bool {
+spec fn bounds_slot(neighbor: Char?) -> Bool {
   char = neighbor else return true
   char != '_' and unicode.is_punctuation_or_symbol(char)
 }
@@ -31,7 +31,7 @@ spec fn bounds_blank(neighbor: Char?) -> Bool {
 // The character is one that's read aloud, or that stands for a name.
 pub spec fn is_spoken(chars: [Char], at: Int) -> Bool {
   not is_mark(chars[at])
-    or any span: Span { span.start <= at < span.end and is_name_blank(chars, span) }
+    or any span: Span { span.start <= at < span.end and is_name_slot(chars, span) }
 }
 
 spec fn covers_all_spoken(spans: [Span], chars: [Char]) -> Bool {
@@ -41,7 +41,7 @@ spec fn covers_all_spoken(spans: [Span], chars: [Char]) -> Bool {
 table Role  | is_spoken: Bool | cuts: Bool {
   letter    | true            | false  // or a digit, or an accent
   symbol    | true            | false  // such as "&" or an emoji
-  blank     | true            | false  // for a name
+  name_slot | true            | false  // one of its underscores
   separator | false           | true   // a dash, an ellipsis, a comma or a slash
   hyphen    | false           | true
   mark      | false           | false  // any other
@@ -73,27 +73,27 @@ fn roles_of(chars: [Char]) -> List<Role> {
   claim every at, role in result { role.is_spoken or not is_spoken(chars, at) }
 
   var roles = List.filled_by(chars.size, at => role_of(chars, at))
-  blanks = name_blanks(chars)
-  for done, blank in blanks {
+  slots = name_slots(chars)
+  for done, slot in slots {
     invariant every at, role in roles {
-      role.is_spoken or (is_mark(chars[at]) and not covers(blanks[..done], at))
+      role.is_spoken or (is_mark(chars[at]) and not covers(slots[..done], at))
     }
 
-    roles[blank.start..blank.end].fill(:blank)
+    roles[slot.start..slot.end].fill(:name_slot)
   }
 
   roles
 }
 
-fn name_blanks(chars: [Char]) -> List<Span> {
-  claim every span: Span { result.has(span) == is_name_blank(chars, span) }
+fn name_slots(chars: [Char]) -> List<Span> {
+  claim every span: Span { result.has(span) == is_name_slot(chars, span) }
 
   var found = List<Span>(), start = 0
   for end in 0..chars.size + 1 {
     invariant 0 <= start <= end and chars.get(start - 1) != '_'
     invariant every at in start..end { chars.get(at) == '_' }
     invariant every span: Span {
-      found.has(span) == (is_name_blank(chars, span) and span.end < end)
+      found.has(span) == (is_name_slot(chars, span) and span.end < end)
     }
 
     if chars.get(end) == '_' { continue }
@@ -197,8 +197,8 @@ fn reach(chars: [Char], roles: [Role], at: Int) -> Int {
   if gap == 0 or roles[gap - 1].cuts { return at }
 
   is_bound = match (roles[gap - 1], roles[at]) {
-    (:blank, _) => follows_apostrophe or (gap == at and clings_to_blank(chars[at]))
-    (_, :blank) => gap == at and clings_to_blank(chars[at - 1])
+    (:name_slot, _) => follows_apostrophe or (gap == at and clings_to_slot(chars[at]))
+    (_, :name_slot) => gap == at and clings_to_slot(chars[at - 1])
     else => chars[gap..at].all(mark => is_joiner(mark))
   }
 
@@ -222,8 +222,9 @@ fn can_begin_word(mark: Char) -> Bool {
     and unicode.category(mark) is not (:open_punctuation | :initial_punctuation)
 }
 
-// A blank stands apart from a symbol such as "&", but an emoji is part of any word that it touches.
-fn clings_to_blank(char: Char) -> Bool {
+// A name slot stands apart from a symbol such as "&", but an emoji is part of any word that it
+// touches.
+fn clings_to_slot(char: Char) -> Bool {
   char == '_' or unicode.category(char) is :other_symbol | :modifier_symbol
 }
 

@@ -7,10 +7,10 @@ table SampleLine | text: Str | is_read: Bool {
   entry          | "a AH0"   | true
 }
 
-type BreakChoice = Int where 0 <= it < line_breaks.size
+type BreakIndex = Int where 0 <= it < line_breaks.size
 
 test "a file is refused, or else each line that its writer sees is read" (
-  written: List<(SampleLine, BreakChoice)>,
+  written: List<(SampleLine, BreakIndex)>,
 ) {
   found = lines(written.map(((line, end)) => "{line.text}{line_breaks[end]}").join("")) catch _ {
     expect written.any(((_, end)) => line_breaks[end] != '\n')

@@ -20,22 +20,23 @@ pub fn Entry.size(self) -> Int { @house.size + @dictionary.size }
 pub fn Entry.is_unknown(self) -> Bool { @house.is_empty() and @dictionary.is_empty() }
 
 // Returns the pronunciations in order of priority.
-pub fn Entry.alternates(self) -> List<Pronunciation> {
+pub fn Entry.pronunciations(self) -> List<Pronunciation> {
   claim result == @house + @dictionary
   claim result.all_distinct(each => each)
 
   @house + @dictionary
 }
 
-pub fn Entry.alternate(self, choice: Int) -> read Pronunciation {
+// A choice is a position among the word's pronunciations. Choice 0 is its first way.
+pub fn Entry.pronunciation(self, choice: Int) -> read Pronunciation {
   if choice < @house.size { @house[choice] } else { @dictionary[choice - @house.size] }
 }
 
 // Keeps just these two choices, which may be the same one. The favored one counts as the house's.
 pub fn Entry.narrowed_to(self, favored: Int, other: Int) -> Entry {
   Entry {
-    house: [@alternate(favored)],
-    dictionary: if other == favored { [] } else { [@alternate(other)] },
+    house: [@pronunciation(favored)],
+    dictionary: if other == favored { [] } else { [@pronunciation(other)] },
   }
 }
 

@@ -5,7 +5,7 @@ fn said(sounds: Str) -> Pronunciation { pronunciations.parse(sounds.words().list
 fn merged(additions: [(Str, Source)]) -> List<Text> {
   var lexicon = Lexicon.new()
   for (sounds, source) in additions { lexicon.add("aunt", said(sounds), source) }
-  lexicon.entry("aunt").alternates().map(each => each.text())
+  lexicon.entry("aunt").pronunciations().map(each => each.text())
 }
 
 test "house pronunciations come first, whichever list is read first" {

@@ -45,23 +45,23 @@ data Record {
   is_house: Bool,
 }
 
-table Choice  | text: Str | alternatives: Str {
-  absent      | ""        | ""
-  lone_weak   | "(0)"     | "|0"
-  lone_strong | "(1)"     | "|1"
-  either      | "(1|0)"   | "1|0"
-  inversion   | "(01|10)" | "01|10"
-  weak_run    | "(00|0|)" | "00|0|"
+table Brackets | text: Str | alternatives: Str {
+  absent       | ""        | ""
+  lone_weak    | "(0)"     | "|0"
+  lone_strong  | "(1)"     | "|1"
+  either       | "(1|0)"   | "1|0"
+  inversion    | "(01|10)" | "01|10"
+  weak_run     | "(00|0|)" | "00|0|"
 }
 
-// Its pattern is some fixed beats between two choices.
+// Its pattern is some fixed beats between two pairs of brackets.
 data Line {
   words: [Spelling; 3],
   size: UpTo3,
-  opening: Choice,
+  opening: Brackets,
   strong: [Bool; 6],
   beat_count: UpTo6,
-  closing: Choice,
+  closing: Brackets,
 }
 
 fn Line.fixed_beats(self) -> Text {
@@ -190,16 +190,16 @@ fn endings_of(way: Way) -> List<Text> {
 
 // Returns what a way may become once its small words are said their first ways. As many as can
 // without adding a stumble are, and all else stays as it is.
-fn usual_sounds(way: Way, line: Line, records: [Record]) -> List<List<Text>> {
+fn with_first_ways(way: Way, line: Line, records: [Record]) -> List<List<Text>> {
   if way.form.is_empty() { return [way.sounds] }
   var options: List<Way> = [Way { sounds: [], faults: no_faults }]
   for at, sounds in way.sounds {
     listed = word_ways(line.words[at], records).map(each => each.sounds[0])
     is_small = listed.all(each => each.bytes.count(byte => byte.is_digit()) == 1)
-    usual = if is_small and at < line.size - 1 { listed[0] } else { sounds }
-    options = options.flat_map(start => Set.of([usual, sounds]).keys().map(next => Way {
+    wanted = if is_small and at < line.size - 1 { listed[0] } else { sounds }
+    options = options.flat_map(start => Set.of([wanted, sounds]).keys().map(next => Way {
       sounds: start.sounds + [next],
-      faults: plus(start.faults, [0, if next == usual { 0 } else { 1 }, 0, 0, 0]),
+      faults: plus(start.faults, [0, if next == wanted { 0 } else { 1 }, 0, 0, 0]),
     }))
   }
 
@@ -329,7 +329,7 @@ fn check_verse(lines: [Line], scheme: [Letter], records: [Record]) {
     ways = best_ways(line, records)
     said = reviewed[at].words.map(word => word.pronunciation.map(each => each.text()) else "")
     form = reviewed[at].form.map(beats => beats.map(beat => beat.digit).join("")) else ""
-    origins = ways.filter(way => way.form == form and usual_sounds(way, line, records).has(said))
+    origins = ways.filter(way => way.form == form and with_first_ways(way, line, records).has(said))
     chosen = origins.first() else panic("it isn't a best way")
     expect reviewed[at].stumbles?.size == if said.has("") { none } else { chosen.faults[0] }
     for word_at, word in reviewed[at].words {

@@ -56,7 +56,7 @@ fn parse_parts(written: Str) -> List<Part> {
   var parts: List<Part> = [parse_fixed(pieces[0])]
   for piece in pieces[1..] {
     (inside, some(after)) = piece.cut(')') else fail PatternError.unmatched
-    parts.push(parse_choice(inside))
+    parts.push(parse_brackets(inside))
     parts.push(parse_fixed(after))
   }
 
@@ -69,7 +69,7 @@ fn parse_fixed(outside: Str) -> Part {
   Part { alternatives: [parse_beats(outside)] }
 }
 
-fn parse_choice(inside: Str) -> Part {
+fn parse_brackets(inside: Str) -> Part {
   var alternatives = inside.split('|').map(each => parse_beats(each))
   if alternatives.all(beats => beats.is_empty()) { fail PatternError.no_digit }
 

@@ -51,9 +51,12 @@ fn rewritten(written: Str) -> List<Text>? {
 
   (inside, some(after)) = rest.cut(')') else return none
   if inside.has('(') or not (inside.has('0') or inside.has('1')) { return none }
-  choice = if inside.has('|') { "{inside}" } else { "|{inside}" }
+  alternatives = if inside.has('|') { "{inside}" } else { "|{inside}" }
   var found = List<Text>()
-  for alternative in choice.split('|') { found += try rewritten("{before}{alternative}{after}") }
+  for alternative in alternatives.split('|') {
+    found += try rewritten("{before}{alternative}{after}")
+  }
+
   found
 }
 

@@ -2,13 +2,13 @@
 import ./lexicon { Entry }
 import ./patterns { Form, Pattern }
 import ./pronunciations { Pronunciation }
-import ./rhythm { Beat, Cell, Cost, Said, Syllable }
+import ./rhythm { Beat, Cell, Cost, Phrase, Syllable }
 import ./words { Word }
 
 part proofs/readings
 
-// One way to say a line. Each choice is a position among a word's alternates, and means nothing for
-// an unknown word. A line that has one has no form.
+// One way to say a line. Each choice is a position among a word's pronunciations, and means nothing
+// for an unknown word. A line that has one has no form.
 pub data Reading { form: Form?, choices: List<Int>, cost: Cost }
 
 fn Reading.ends_like(self, other: Reading) -> Bool {
@@ -145,7 +145,7 @@ fn rows_after(entry: Entry, before: [Cell], beats: [Beat]) -> List<List<Cell>> {
   claim every choice, row in result { is_row_for(row, before, entry, choice, beats) }
 
   var rows = List<List<Cell>>()
-  for choice, pronunciation in entry.alternates() {
+  for choice, pronunciation in entry.pronunciations() {
     rows.push(row_after(entry, choice, rhythm.syllables(pronunciation), before, beats))
   }
 
@@ -160,7 +160,7 @@ fn row_after(
   beats: [Beat],
 ) -> List<Cell> {
   proved require before.size == beats.size + 1
-  proved require syllables == word_said(entry, choice).syllables
+  proved require syllables == word_phrase(entry, choice).syllables
   claim is_row_for(result, before, entry, choice, beats)
 
   var row = List.filled_by(before.size, first_beat => Cell {
@@ -169,16 +169,16 @@ fn row_after(
     first_beat,
   })
 
-  spec whole = word_said(entry, choice)
+  spec whole = word_phrase(entry, choice)
   for at, syllable in syllables {
-    invariant adds_word(row, before, Said { ..whole, syllables: syllables[..at] }, choice, beats)
+    invariant adds_word(row, before, Phrase { ..whole, syllables: syllables[..at] }, choice, beats)
 
     next = rhythm.next_row(row, syllable, beats)
     proof add_syllable(
       next,
       row,
       before,
-      Said { ..whole, syllables: syllables[..at] },
+      Phrase { ..whole, syllables: syllables[..at] },
       syllable,
       choice,
       beats,

@@ -90,9 +90,9 @@ spec fn LineReview.is_best(self, found: [Word]) -> Bool {
   }
 }
 
-spec fn LineReview.is_usual(self, found: [Word]) -> Bool {
+spec fn LineReview.prefers_first_ways(self, found: [Word]) -> Bool {
   if @form is some(form) {
-    small_words.is_usual(way_in(@words), found, form)
+    small_words.prefers_first_ways(way_in(@words), found, form)
       and small_words.only_adds_stress(way_in(@words), found)
   }
 }
@@ -133,7 +133,9 @@ pub fn review(verse: Verse, merged: Lexicon) -> List<LineReview> {
 
   // A small word before the last is said its first way, unless that would add a stumble. So it's
   // never said another way for the sake of a weak beat.
-  claim every at, line in verse.lines { result[at].is_usual(words.look_up(line.text, merged)) }
+  claim every at, line in verse.lines {
+    result[at].prefers_first_ways(words.look_up(line.text, merged))
+  }
 
   // Any two lines of a rhyme that end in known words are checked, and against the same ending.
   claim every a in 0..result.size {
@@ -248,18 +250,18 @@ fn Draft.last_word(self) -> LastWord {
 }
 
 // Takes the cheapest candidate that meets the goal, or else the cheapest of all. Its small words
-// are settled last, so that they don't change what else is chosen.
+// get their first ways last, so that they don't change what else is chosen.
 fn Draft.review(self, goal: Goal) -> LineReview {
   claim result.line == @line and says(result.words, @words) and result.is_best(@words)
-  claim result.is_usual(@words)
+  claim result.prefers_first_ways(@words)
   claim is_verdict(result.rhyme, result.words, result.form, goal)
 
   at = @candidates.find_where(each => goal is :rhyme(target) and each.keeps(target.end)) else 0
   reading = @candidates[at].reading
-  choices = small_words.usual_choices(reading, @words)
+  choices = small_words.first_way_choices(reading, @words)
   reviewed = review_line(@line, @words, reading.form, choices, goal)
   prove if reading.form is some(form) {
-    small_words.is_settled(
+    small_words.is_with_first_ways(
       way_in(reviewed.words),
       readings.way_of(reading.choices, @words),
       @words,
@@ -273,7 +275,7 @@ fn Draft.review(self, goal: Goal) -> LineReview {
     small_words.only_adds_stress(way_in(reviewed.words), @words)
   } by {
     if reading.form is some(form) {
-      small_words.usual_only_adds_stress(way_in(reviewed.words), @words, form)
+      small_words.other_ways_add_stress(way_in(reviewed.words), @words, form)
     }
   }
 
@@ -282,7 +284,7 @@ fn Draft.review(self, goal: Goal) -> LineReview {
       if readings.is_way(other.words, @words) { reviewed.is_as_good_as(other.words, form, @words) }
     }
   } by {
-    choice_is_as_good(self, goal, at, reviewed, other, form)
+    candidate_is_as_good(self, goal, at, reviewed, other, form)
   }
 
   reviewed
@@ -291,7 +293,7 @@ fn Draft.review(self, goal: Goal) -> LineReview {
 fn say(word: Word, choice: Int) -> SaidWord {
   SaidWord {
     text: word.text,
-    pronunciation: if word.entry.is_unknown() { none } else { word.entry.alternate(choice) },
+    pronunciation: if word.entry.is_unknown() { none } else { word.entry.pronunciation(choice) },
     is_alternate: choice > 0,
   }
 }

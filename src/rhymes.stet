@@ -123,7 +123,10 @@ fn with_endings(take reading: Reading, line: [Word]) -> Candidate {
   claim result.reading == reading and has_its_endings(result, line)
 
   if line.last() is some(last) and not last.entry.is_unknown() {
-    Candidate { endings: endings(last.entry.alternate(reading.choices[line.size - 1])), reading }
+    Candidate {
+      endings: endings(last.entry.pronunciation(reading.choices[line.size - 1])),
+      reading,
+    }
   } else {
     Candidate { reading, endings: [] }
   }

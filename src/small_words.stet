@@ -1,4 +1,4 @@
-// Says small words, such as "to" and "read", the usual way, so that they need no note.
+// Says small words, such as "to" and "read", their first way, so that they need no note.
 import ./lexicon { Entry }
 import ./patterns { Form }
 import ./pronunciations { Pronunciation }
@@ -21,38 +21,38 @@ fn is_small(entry: Entry) -> Bool {
 // Returns the reading's choices, with each small word before the last said its first way. If that
 // would add a stumble, as an unstressed "and" can on a strong beat, the fewest that avoid it stay
 // as they were.
-pub fn usual_choices(reading: Reading, line: [Word]) -> List<Int> {
+pub fn first_way_choices(reading: Reading, line: [Word]) -> List<Int> {
   proved require if reading.form is some(form) { readings.is_costed(reading, line, form) }
   claim if reading.form is none { result == reading.choices }
   claim if reading.form is some(form) {
     result.size == line.size
       and readings.are_choices(result, line)
-      and is_settled(way_of(result, line), way_of(reading.choices, line), line, form)
+      and is_with_first_ways(way_of(result, line), way_of(reading.choices, line), line, form)
   }
 
   chosen = reading.choices
   form = reading.form else return chosen
-  usual = List.filled_by(line.size, at => {
+  wanted = List.filled_by(line.size, at => {
     if chosen[at] > 0 and at < line.size - 1 and is_small(line[at].entry) { 0 } else { chosen[at] }
   })
 
-  prove is_all_first(way_of(usual, line), way_of(chosen, line), line)
+  prove is_all_first(way_of(wanted, line), way_of(chosen, line), line)
 
-  if usual == chosen { return usual }
+  if wanted == chosen { return wanted }
 
   // The search avoids stumbles first, and then favors the house. So it's run again on just these
-  // two ways to say each word, with the usual one as the house's.
+  // two ways to say each word, with the wanted one as the house's.
   narrowed = List.filled_by(line.size, at => Word {
     text: "",
-    entry: line[at].entry.narrowed_to(usual[at], chosen[at]),
+    entry: line[at].entry.narrowed_to(wanted[at], chosen[at]),
   })
 
   found = readings.fitted(narrowed, form)[0]
   choices =
-    List.filled_by(line.size, at => if found.choices[at] == 0 { usual[at] } else { chosen[at] })
-  prove is_settled(way_of(choices, line), way_of(chosen, line), line, form) by {
-    prove is_narrowed(narrowed, line, way_of(usual, line), way_of(chosen, line))
-    search_settles(found, narrowed, line, way_of(usual, line), way_of(chosen, line), form)
+    List.filled_by(line.size, at => if found.choices[at] == 0 { wanted[at] } else { chosen[at] })
+  prove is_with_first_ways(way_of(choices, line), way_of(chosen, line), line, form) by {
+    prove is_narrowed(narrowed, line, way_of(wanted, line), way_of(chosen, line))
+    search_gives_first_ways(found, narrowed, line, way_of(wanted, line), way_of(chosen, line), form)
     prove way_of(choices, line) == way_of(found.choices, narrowed)
   }
 

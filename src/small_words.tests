@@ -18,7 +18,7 @@ const house = """
 fn before_and_after(text: Str, pattern: Str) -> (List<Int>, List<Int>) {
   line = words.look_up(text, samples.merged(house))
   reading = readings.cheapest_for_each_end(readings.best(line, patterns.parse(pattern)))[0]
-  (reading.choices, usual_choices(reading, line))
+  (reading.choices, first_way_choices(reading, line))
 }
 
 test "a small word on a weak beat is said its first way, unless it ends the line" {
@@ -33,11 +33,11 @@ test "a longer word stays as it was chosen" {
   expect before_and_after("to present every cat", "001101") == ([1, 1, 1, 0], [0, 1, 1, 0])
 }
 
-test "a small word keeps its stress if its first way would stumble, and the others go back" {
+test "a small word is said another way only if its own first way would stumble" {
   expect before_and_after("to and to read", "0101") == ([1, 1, 1, 0], [0, 1, 0, 0])
 }
 
-test "a small word goes back if the line then stumbles as often, but in another place" {
+test "a small word is said its first way if the line then stumbles as often, but in another place" {
   expect before_and_after("and cat", "1100") == ([1, 0], [0, 0])
 }
 

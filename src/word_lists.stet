@@ -94,16 +94,18 @@ pub fn format(merged: Lexicon) -> Text {
 
   var text = ""
   keys = merged.sorted_keys()
-  for key in keys { text.add(format_entry(key, merged.entry(key).alternates())) }
+  for key in keys {
+    text.add(format_entry(key, merged.entry(key).pronunciations()))
+  }
 
   text
 }
 
-fn format_entry(key: Text, alternates: [Pronunciation]) -> Text {
-  claim result == lines_for(key, alternates)
+fn format_entry(key: Text, listed: [Pronunciation]) -> Text {
+  claim result == lines_for(key, listed)
 
   var text = ""
-  for index, pronunciation in alternates {
+  for index, pronunciation in listed {
     variant = if index == 0 { "" } else { "({index + 1})" }
     text.add("{key}{variant}  {pronunciation.text()}\n")
   }

@@ -74,7 +74,7 @@ test "a full stop is kept only if the word needs it" { expect split("in. a.m.,")
 
 test "a word that the house lists with several full stops can still be said as the plain one" {
   [word] = look_up("cat...", samples.merged("cat...  K AA1 T")) else panic("expected one word")
-  expect word.entry.alternates().map(each => each.text()) == ["K AA1 T", "K AE1 T"]
+  expect word.entry.pronunciations().map(each => each.text()) == ["K AA1 T", "K AE1 T"]
 }
 
 test "a dictionary's spelling doesn't take a mark that's just punctuation from a house word" {
@@ -110,22 +110,21 @@ test "a listed number isn't found inside a longer one" {
   expect split("1,000,000 1/2/27 1/2—1,000", house: "1,000 1/2") == "?1,000,000 ?1/2/27 1/2 1,000"
 }
 
-// --- Underscores for a name ---
+// --- Name slots ---
 
 test "three or more underscores are a word, whatever marks are around them" {
-  blank = "_".repeat(each(3, 4, 40))
+  slot = "_".repeat(each(3, 4, 40))
   for before in other_marks + separators + ["", "-"] {
     for after in other_marks + separators + ["", "-"] {
-      expect split("love {before}{blank}{after} you") == "love ?{blank} you"
+      expect split("love {before}{slot}{after} you") == "love ?{slot} you"
     }
   }
 
   for mark in separators + ["-"] {
-    expect split("love{mark}{blank}{mark}{blank}{mark}you") == "love ?{blank} ?{blank} you"
+    expect split("love{mark}{slot}{mark}{slot}{mark}you") == "love ?{slot} ?{slot} you"
   }
 
-  expect split("love:{blank} {blank}&{blank} {blank}❤")
-    == "love ?{blank} ?{blank} ?& ?{blank} ?{blank}❤"
+  expect split("love:{slot} {slot}&{slot} {slot}❤") == "love ?{slot} ?{slot} ?& ?{slot} ?{slot}❤"
 }
 
 test "underscores are punctuation if they're few, or touch a letter or a digit" {
@@ -155,7 +154,7 @@ test "the s of 's is never cut off and counted" {
   }
 }
 
-test "an ending stays on a blank or a symbol, and the whole can be listed" {
+test "an ending stays on a name slot or a symbol, and the whole can be listed" {
   expect split("____'ll *____*'d ❤!'s “***'s”") == "?____'ll ?____*'d ?❤!'s ?***'s"
   expect split("(____'s) love!'s,", house: "____'s love!'s") == "____'s love!'s"
 }
@@ -209,7 +208,7 @@ test "a house entry comes first wherever a verse has its spelling" {
   setting = each(Setting.all)
   merged = listing("a b ab {word}", house: word)
   found = look_up("{setting.before}{word}{setting.after}", merged).filter(each => each.text != "so")
-  expect found.map(each => each.entry.alternates()[0].text()) == ["OW1"]
+  expect found.map(each => each.entry.pronunciations()[0].text()) == ["OW1"]
 }
 
 test "a house word keeps all the marks that it's listed with, at either end" {
@@ -236,7 +235,7 @@ test "the longest listed spelling wins" {
   expect split("love!!! *love!! **love** ?!!! x-ray!!!!", house) == "love!! love!! *love* !!! x-ray"
 }
 
-test "a listed word is never found in part of a blank, an ellipsis or a dash" {
+test "a listed word is never found in part of a name slot, an ellipsis or a dash" {
   expect split("_____ ... .. --- -- in... in....", house: "_ ____ . - in.") == "?_____ in in"
 }
 

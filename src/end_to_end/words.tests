@@ -26,9 +26,9 @@ test "a full-width symbol is a word" with scenarios {
   expect_report(card, report, exit_code: 1, house: "＆  AH0 N D")
 }
 
-test "a blank for a name is an unknown word" with scenarios {
+test "a name slot is an unknown word" with scenarios {
   card = """
-    @ 0101 X Blanks
+    @ 0101 X Slots
     Dear ____, we love you
     We love you, ___!
     We _love_ you, __dear__
@@ -36,7 +36,7 @@ test "a blank for a name is an unknown word" with scenarios {
     """
 
   report = """
-    -:1: Blanks
+    -:1: Slots
         2 -  Dear  ____  we  love  you
              1     ?     1   1     1
              rhythm not checked: the line has an unknown word
@@ -134,14 +134,14 @@ test "an unknown word keeps a bracket whose partner is inside it" with scenarios
 
 test "a listed word may be all marks" with scenarios {
   card = """
-    @ 10101 X Listed blanks
+    @ 10101 X Listed slots
     Dear ____, we love you
     Dear ???, we love you???
     Dear ______, we love you
     """
 
   report = """
-    -:1: Listed blanks
+    -:1: Listed slots
         2 -  Dear  ____  we  love  you
              1     1     1   1     1
         3 -  Dear  ???  we  love  you

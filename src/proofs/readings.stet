@@ -2,8 +2,8 @@
 // words so far, and its cost pays for the way that's traced back from it.
 part of readings
 
-spec fn word_said(entry: Entry, choice: Int) -> Said {
-  Said {
+spec fn word_phrase(entry: Entry, choice: Int) -> Phrase {
+  Phrase {
     syllables: if entry.listed().get(choice) is some(said) {
       rhythm.syllables_of(said)
     } else {
@@ -13,29 +13,29 @@ spec fn word_said(entry: Entry, choice: Int) -> Said {
   }
 }
 
-spec fn way_said(way: [Pronunciation], line: [Word]) -> Said {
-  Said {
+spec fn way_phrase(way: [Pronunciation], line: [Word]) -> Phrase {
+  Phrase {
     syllables: way.flat_map(each => rhythm.syllables_of(each)),
     from_dictionary: from_dictionary(way, line),
   }
 }
 
-spec fn joined(first: Said, second: Said) -> Said {
-  Said {
+spec fn joined(first: Phrase, second: Phrase) -> Phrase {
+  Phrase {
     syllables: first.syllables + second.syllables,
     from_dictionary: first.from_dictionary + second.from_dictionary,
   }
 }
 
-spec fn stays_cheap(row: [Cell], before: [Cell], word: Said, beats: [Beat]) -> Bool {
-  every start: Said {
+spec fn stays_cheap(row: [Cell], before: [Cell], word: Phrase, beats: [Beat]) -> Bool {
+  every start: Phrase {
     if rhythm.is_no_dearer(before, start, beats) {
       rhythm.is_no_dearer(row, joined(start, word), beats)
     }
   }
 }
 
-spec fn adds_word(row: [Cell], before: [Cell], word: Said, choice: Int, beats: [Beat]) -> Bool {
+spec fn adds_word(row: [Cell], before: [Cell], word: Phrase, choice: Int, beats: [Beat]) -> Bool {
   row.size == beats.size + 1
     and (every at, cell in row {
       cell.choice == choice and rhythm.pays_for(cell, at, before, word, beats)
@@ -44,14 +44,14 @@ spec fn adds_word(row: [Cell], before: [Cell], word: Said, choice: Int, beats: [
 }
 
 spec fn is_row_for(row: [Cell], before: [Cell], entry: Entry, choice: Int, beats: [Beat]) -> Bool {
-  adds_word(row, before, word_said(entry, choice), choice, beats)
+  adds_word(row, before, word_phrase(entry, choice), choice, beats)
 }
 
 proof fn add_syllable(
   next: [Cell],
   row: [Cell],
   before: [Cell],
-  word: Said,
+  word: Phrase,
   syllable: Syllable,
   choice: Int,
   beats: [Beat],
@@ -60,14 +60,14 @@ proof fn add_syllable(
   claim adds_word(
     next,
     before,
-    Said { ..word, syllables: word.syllables + [syllable] },
+    Phrase { ..word, syllables: word.syllables + [syllable] },
     choice,
     beats,
   )
 
-  longer = Said { ..word, syllables: word.syllables + [syllable] }
+  longer = Phrase { ..word, syllables: word.syllables + [syllable] }
 
-  prove every start: Said {
+  prove every start: Phrase {
     if rhythm.is_no_dearer(before, start, beats) {
       rhythm.is_no_dearer(next, joined(start, longer), beats)
     }
@@ -88,14 +88,14 @@ spec fn is_cheapest(row: [Cell], options: [List<Cell>]) -> Bool {
 
 spec fn is_chosen_cell(cell: Cell, end: Int, before: [Cell], entry: Entry, beats: [Beat]) -> Bool {
   0 <= cell.choice < entry.listed().size
-    and rhythm.pays_for(cell, end, before, word_said(entry, cell.choice), beats)
+    and rhythm.pays_for(cell, end, before, word_phrase(entry, cell.choice), beats)
 }
 
 spec fn is_word_row(row: [Cell], before: [Cell], entry: Entry, beats: [Beat]) -> Bool {
   row.size == beats.size + 1
     and (every at, cell in row { is_chosen_cell(cell, at, before, entry, beats) })
     and every choice in 0..entry.listed().size {
-      stays_cheap(row, before, word_said(entry, choice), beats)
+      stays_cheap(row, before, word_phrase(entry, choice), beats)
     }
 }
 
@@ -138,14 +138,14 @@ pub spec fn are_choices(choices: [Int], line: [Word]) -> Bool {
 proof fn one_more_word(way: [Pronunciation], line: [Word], choice: Int) {
   require 0 < way.size <= line.size
   require line[way.size - 1].entry.listed().get(choice) == way[way.size - 1]
-  claim way_said(way, line)
-    == joined(way_said(way[..way.size - 1], line), word_said(line[way.size - 1].entry, choice))
+  claim way_phrase(way, line)
+    == joined(way_phrase(way[..way.size - 1], line), word_phrase(line[way.size - 1].entry, choice))
 }
 
 proof fn row_is_no_dearer(rows: [List<Cell>], line: [Word], beats: [Beat], way: [Pronunciation]) {
   require are_rows(rows, line, beats) and way.size < rows.size
   require every at in 0..way.size { line[at].entry.has(way[at]) }
-  claim rhythm.is_no_dearer(rows[way.size], way_said(way, line), beats)
+  claim rhythm.is_no_dearer(rows[way.size], way_phrase(way, line), beats)
   decreases way.size
 
   if way.size > 0 {
@@ -182,8 +182,8 @@ proof fn cell_pays_for_trace(
   }
 
   rhythm.parts_add_up(
-    way_said(way[..last], line).syllables,
-    word_said(line[last].entry, cell.choice).syllables,
+    way_phrase(way[..last], line).syllables,
+    word_phrase(line[last].entry, cell.choice).syllables,
     beats,
     cell.first_beat,
     end,

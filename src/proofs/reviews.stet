@@ -25,7 +25,7 @@ proof fn every_word_is_said(said: [SaidWord], way: [Pronunciation]) {
   }
 }
 
-proof fn choice_is_as_good(
+proof fn candidate_is_as_good(
   draft: Draft,
   goal: Goal,
   chosen: Int,
@@ -39,7 +39,7 @@ proof fn choice_is_as_good(
   require reviewed.line == draft.line and says(reviewed.words, draft.words)
   require if reviewed.form is some(form) {
     was = readings.way_of(draft.candidates[chosen].reading.choices, draft.words)
-    small_words.is_settled(way_in(reviewed.words), was, draft.words, form)
+    small_words.is_with_first_ways(way_in(reviewed.words), was, draft.words, form)
       and reviewed.last_word() == was.last()
   }
 

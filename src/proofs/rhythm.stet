@@ -103,28 +103,28 @@ pub proof fn parts_add_up(
 }
 
 // The syllables of some words, and how many of them aren't said the house's way.
-pub spec data Said { syllables: List<Syllable>, from_dictionary: Int }
+pub spec data Phrase { syllables: List<Syllable>, from_dictionary: Int }
 
 // No cell costs more than it would to say this on its beats.
-pub spec fn is_no_dearer(row: [Cell], said: Said, beats: [Beat]) -> Bool {
+pub spec fn is_no_dearer(row: [Cell], phrase: Phrase, beats: [Beat]) -> Bool {
   row.size == beats.size + 1 and every at, cell in row {
-    cell.cost.is_at_most(fewest_stumbles(said.syllables, beats[..at]), said.from_dictionary)
+    cell.cost.is_at_most(fewest_stumbles(phrase.syllables, beats[..at]), phrase.from_dictionary)
   }
 }
 
 pub proof fn stays_no_dearer(
   next: [Cell],
   row: [Cell],
-  said: Said,
+  phrase: Phrase,
   syllable: Syllable,
   beats: [Beat],
 ) {
-  require follows(next, row, syllable, beats) and is_no_dearer(row, said, beats)
-  claim is_no_dearer(next, Said { ..said, syllables: said.syllables + [syllable] }, beats)
+  require follows(next, row, syllable, beats) and is_no_dearer(row, phrase, beats)
+  claim is_no_dearer(next, Phrase { ..phrase, syllables: phrase.syllables + [syllable] }, beats)
 }
 
 // The cell's cost is enough to say this word from the beat that it began on, up to `end`.
-pub spec fn pays_for(cell: Cell, end: Int, before: [Cell], word: Said, beats: [Beat]) -> Bool {
+pub spec fn pays_for(cell: Cell, end: Int, before: [Cell], word: Phrase, beats: [Beat]) -> Bool {
   0 <= cell.first_beat <= end <= beats.size
     and before.size == beats.size + 1
     and cell.cost.stumbles

@@ -7,56 +7,61 @@ pub spec fn is_small_before_last(line: [Word], at: Int) -> Bool {
 }
 
 // The other way is this one, except that some small words before the last are said their first way.
-pub spec fn goes_back(other: [Pronunciation], way: [Pronunciation], line: [Word]) -> Bool {
+pub spec fn only_adds_first_ways(
+  other: [Pronunciation],
+  way: [Pronunciation],
+  line: [Word],
+) -> Bool {
   other.size == line.size and way.size == line.size and every at in 0..line.size {
     other[at] == way[at]
       or (is_small_before_last(line, at) and line[at].entry.listed().first() == other[at])
   }
 }
 
-// No more of its small words could go back, alone or together, without adding a stumble.
-pub spec fn is_usual(way: [Pronunciation], line: [Word], form: Form) -> Bool {
+// No more of its small words could be said their first way, alone or together, without adding a
+// stumble.
+pub spec fn prefers_first_ways(way: [Pronunciation], line: [Word], form: Form) -> Bool {
   every other: Way {
-    if goes_back(other.words, way, line) and other.words != way {
+    if only_adds_first_ways(other.words, way, line) and other.words != way {
       stumbles_in(other.words, form) > stumbles_in(way, form)
     }
   }
 }
 
 // Only small words have changed, at no cost in stumbles or to the house, and no more of them could.
-pub spec fn is_settled(
+pub spec fn is_with_first_ways(
   way: [Pronunciation],
   was: [Pronunciation],
   line: [Word],
   form: Form,
 ) -> Bool {
-  goes_back(way, was, line)
+  only_adds_first_ways(way, was, line)
     and stumbles_in(way, form) <= stumbles_in(was, form)
     and from_dictionary(way, line) <= from_dictionary(was, line)
-    and is_usual(way, line, form)
+    and prefers_first_ways(way, line, form)
 }
 
 spec fn is_narrowed(
   narrowed: [Word],
   line: [Word],
-  usual: [Pronunciation],
+  wanted: [Pronunciation],
   was: [Pronunciation],
 ) -> Bool {
   narrowed.size == line.size
-    and usual.size == line.size
+    and wanted.size == line.size
     and was.size == line.size
     and every at in 0..line.size {
-      narrowed[at].entry.house == [usual[at]]
-        and narrowed[at].entry.dictionary == if was[at] == usual[at] { [] } else { [was[at]] }
+      narrowed[at].entry.house == [wanted[at]]
+        and narrowed[at].entry.dictionary == if was[at] == wanted[at] { [] } else { [was[at]] }
     }
 }
 
-spec fn is_all_first(usual: [Pronunciation], was: [Pronunciation], line: [Word]) -> Bool {
-  usual.size == line.size and was.size == line.size and every at in 0..line.size {
+spec fn is_all_first(wanted: [Pronunciation], was: [Pronunciation], line: [Word]) -> Bool {
+  wanted.size == line.size and was.size == line.size and every at in 0..line.size {
     if is_small_before_last(line, at) {
-      line[at].entry.listed().first() == usual[at]
+      line[at].entry.listed().first() == wanted[at]
     } else {
-      usual[at] == was[at]
+      wanted[at] == was[at]
     }
   }
 }
@@ -81,20 +86,20 @@ proof fn house_gains(other: [Pronunciation], way: [Pronunciation], line: [Word])
   }
 }
 
-proof fn search_settles(
+proof fn search_gives_first_ways(
   found: Reading,
   narrowed: [Word],
   line: [Word],
-  usual: [Pronunciation],
+  wanted: [Pronunciation],
   was: [Pronunciation],
   form: Form,
 ) {
-  require is_all_first(usual, was, line) and is_narrowed(narrowed, line, usual, was)
+  require is_all_first(wanted, was, line) and is_narrowed(narrowed, line, wanted, was)
   require readings.is_best_ending_in(found, 0, narrowed, form)
-  claim is_settled(way_of(found.choices, narrowed), was, line, form)
+  claim is_with_first_ways(way_of(found.choices, narrowed), was, line, form)
 
   way = way_of(found.choices, narrowed)
-  prove goes_back(way, was, line)
+  prove only_adds_first_ways(way, was, line)
   house_gains(way, was, line)
 
   // The way that was first chosen is on offer, so the search does no worse.
@@ -102,12 +107,12 @@ proof fn search_settles(
   prove readings.is_way(before.words, narrowed)
 
   prove every other: Way {
-    if goes_back(other.words, way, line) and other.words != way {
+    if only_adds_first_ways(other.words, way, line) and other.words != way {
       stumbles_in(other.words, form) > stumbles_in(way, form)
     }
   } by {
-    // The other way is on offer too, and is more often the usual one, so it lost on stumbles.
-    prove every at in 0..line.size { other.words[at] == way[at] or other.words[at] == usual[at] }
+    // The other way is on offer too, and is more often the wanted one, so it lost on stumbles.
+    prove every at in 0..line.size { other.words[at] == way[at] or other.words[at] == wanted[at] }
     house_gains(other.words, way, narrowed)
     prove from_dictionary(other.words, narrowed) < from_dictionary(way, narrowed)
   }
@@ -144,8 +149,8 @@ proof fn first_way_is_as_good(way: [Pronunciation], at: Int, first: Pronunciatio
   )
 }
 
-pub proof fn usual_only_adds_stress(way: [Pronunciation], line: [Word], form: Form) {
-  require readings.is_way(way, line) and is_usual(way, line, form)
+pub proof fn other_ways_add_stress(way: [Pronunciation], line: [Word], form: Form) {
+  require readings.is_way(way, line) and prefers_first_ways(way, line, form)
   claim only_adds_stress(way, line)
 
   prove every at, said in way {
