@@ -19,11 +19,7 @@ pub spec fn placeholder() -> Pronunciation {
   Pronunciation { sounds: [Sound { name: "M", stress: none }] }
 }
 
-pub type SoundError =
-  | unknown(Text)
-  | vowel_without_stress(Text)
-  | consonant_with_stress(Text)
-  | second_word(Text)
+pub type SoundError = unknown(Text) | vowel_without_stress(Text) | consonant_with_stress(Text)
 
 pub fn SoundError.message(self) -> Text {
   match self {
@@ -31,7 +27,6 @@ pub fn SoundError.message(self) -> Text {
       + " a vowel ends in 0, 1 or 2, and an entry is for one word"
     :vowel_without_stress(vowel) => "the vowel {vowel} needs a stress digit: 0, 1 or 2"
     :consonant_with_stress(field) => "{field} is a consonant, so it takes no stress digit"
-    :second_word(field) => "{field} looks like a second word, since the sounds are in capitals"
   }
 }
 
@@ -54,25 +49,11 @@ fn parse_sound(field: Str) -> Sound {
   Sound { name, stress }
 }
 
-// Only its case tells the "d" of "vitamin d V AY1 T AH0 M IH0 N D IY1" from a sound.
-fn begins_with_word(fields: [Str]) -> Bool {
-  fields[0] != fields[0].upper_ascii()
-    and not fields[0].bytes.any(byte => byte.is_digit())
-    and fields[1..].all(field => field == field.upper_ascii())
-}
-
 // Reads one sound from each field.
 pub fn parse(fields: [Str]) -> Pronunciation {
   require fields.size > 0
 
-  sounds = fields.map(field => parse_sound(field))
-
-  // A few words, such as "hmm", really have no vowel, and are read whatever their case.
-  if begins_with_word(fields) and sounds.any(sound => sound.stress is not none) {
-    fail SoundError.second_word(fields[0])
-  }
-
-  Pronunciation { sounds }
+  Pronunciation { sounds: fields.map(field => parse_sound(field)) }
 }
 
 pub spec fn Pronunciation.spelled(self) -> [u8] {

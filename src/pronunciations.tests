@@ -48,7 +48,6 @@ test "a second word isn't taken for a sound" {
   expect said("ANN M EH1 R IY0 AE1 N") fails :unknown("ANN")
   expect said("LYNN M EH1 R IY0 L IH1 N") fails :unknown("LYNN")
   expect said("ann m ɛ1 r i0 æ1 n") fails :unknown("ann")
-  expect said("d V AY1 T AH0 M IH0 N D IY1") fails :second_word("d")
   expect said("Jr JH AA1 N JH UW1 N Y ER0") fails :unknown("Jr")
 }
 

@@ -143,6 +143,18 @@ test "a word has just one variant number before a wide gap" {
   expect merged("take(2) 5  T EY1 K F AY1 V") fails BadLine { number: 1, .. }
 }
 
+test "a small consonant ahead of sounds in capitals is taken for a second word" {
+  expect merged("vitamin d{each(" ", "  ")}V AY1 T AH0 M IH0 N D IY1") fails BadLine {
+    number: 1,
+    message: "d looks like a second word, since the sounds are in capitals",
+  }
+}
+
+test "no other mix of cases is taken for a second word" {
+  sounds = each("k ae1 t", "K Ae1 t", "ae1 T", "hh M")
+  expect merged("word {sounds}") == "word  {sounds.upper_ascii()}\n"
+}
+
 test "with no wide gap, a second word that's a sound is read as one" {
   expect merged("plan b") == "plan  B\n"
 }
