@@ -32,13 +32,7 @@ pub fn Entry.pronunciation(self, choice: Int) -> read Pronunciation {
   if choice < @house.size { @house[choice] } else { @dictionary[choice - @house.size] }
 }
 
-// Keeps just these two choices, which may be the same one. The favored one counts as the house's.
-pub fn Entry.narrowed_to(self, favored: Int, other: Int) -> Entry {
-  Entry {
-    house: [@pronunciation(favored)],
-    dictionary: if other == favored { [] } else { [@pronunciation(other)] },
-  }
-}
+pub fn Entry.is_from_house(self, choice: Int) -> Bool { choice < @house.size }
 
 pub spec fn Entry.listed(self) -> [Pronunciation] { @house + @dictionary }
 

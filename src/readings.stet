@@ -2,7 +2,8 @@
 import ./lexicon { Entry }
 import ./patterns { Form, Pattern }
 import ./pronunciations { Pronunciation }
-import ./rhythm { Beat, Cell, Cost, Phrase, Syllable }
+import ./rhythm { Beat, Cost }
+import ./search { Choices, Offer, Option, Solution }
 import ./words { Word }
 
 part proofs/readings
@@ -73,10 +74,6 @@ pub fn cheapest_for_each_end(take all: List<Reading>) -> List<Reading> {
   kept
 }
 
-fn cost_of_choice(entry: Entry, choice: Int) -> Cost {
-  Cost { from_dictionary: if choice < entry.house.size { 0 } else { 1 }, rank: choice }
-}
-
 // Without a syllable count for every word, there's no telling which beats the others fall on. So
 // each takes its first pronunciation, apart from the last, which is left to the rhyme.
 fn unfitted(line: [Word]) -> List<Reading> {
@@ -84,7 +81,7 @@ fn unfitted(line: [Word]) -> List<Reading> {
     return List.filled_by(last.entry.size(), choice => Reading {
       form: none,
       choices: List.filled(line.size - 1, 0) + [choice],
-      cost: cost_of_choice(last.entry, choice),
+      cost: search.cost_of_choice(choice, last.entry.is_from_house(choice)),
     })
   }
 
@@ -95,119 +92,36 @@ fn read_on_each(line: [Word], pattern: Pattern) -> List<Reading> {
   proved require is_known(line)
   claim result.size > 0 and cover_pattern(result, line, pattern)
 
+  offers = line.map(word => offer_all(word.entry))
   var all = List<Reading>()
-  for form in pattern.forms { all += read_on(line, form) }
+  for form in pattern.forms { all += read_on(line, offers, form) }
 
   all
 }
 
-// A line with no words misses every beat.
-fn read_on(line: [Word], form: Form) -> List<Reading> {
-  proved require is_known(line)
+// Offers the search every pronunciation in order, and favors the house's.
+fn offer_all(entry: Entry) -> Offer {
+  claim is_full_offer(result, entry)
+
+  List.filled_by(entry.size(), choice => Option {
+    syllables: rhythm.syllables(entry.pronunciation(choice)),
+    is_favored: entry.is_from_house(choice),
+  })
+}
+
+// Returns the best reading for each pronunciation of the last word. A line with no words misses
+// every beat.
+fn read_on(line: [Word], offers: [Offer], form: Form) -> List<Reading> {
+  proved require is_known(line) and are_full_offers(offers, line)
   claim result.size > 0 and covers(result, line, form)
   claim every reading in result { reading.form == form and is_costed(reading, line, form) }
 
-  if not line.is_empty() { return fitted(line, form) }
-  [Reading { form, choices: [], cost: rhythm.first_row(form)[form.size].cost }]
-}
-
-// Returns the best reading for each pronunciation of the last word.
-pub fn fitted(line: [Word], beats: [Beat]) -> List<Reading> {
-  proved require is_known(line) and line.size > 0
-  claim result.size == line[line.size - 1].entry.listed().size
-  claim every choice, reading in result { is_best_ending_in(reading, choice, line, beats) }
-
-  // rows[n] is for the first n words.
-  var rows: List<List<Cell>> = [rhythm.first_row(beats)]
-  last = line.size - 1
-  for at in 0..last {
-    invariant rows.size == at + 1 and are_rows(rows, line, beats)
-
-    options = rows_after(line[at].entry, rows[at], beats)
-    row = cheapest(options)
-    proof cheapest_is_word_row(row, options, rows[at], line[at].entry, beats)
-    rows.push(row)
+  if line.is_empty() {
+    return [Reading { form, choices: [], cost: rhythm.first_row(form)[form.size].cost }]
   }
 
-  options = rows_after(line[last].entry, rows[last], beats)
-  found = options.map(row => trace_back(row[beats.size], rows, beats))
-  prove every choice, reading in found { is_best_ending_in(reading, choice, line, beats) } by {
-    traced_is_best(reading, options[choice], choice, rows, line, beats)
-  }
-
+  solutions = search.solve(offers, form)
+  found = solutions.map(each => Reading { form, choices: each.choices, cost: each.cost })
+  proof solutions_cover(found, solutions, offers, line, form)
   found
-}
-
-// Returns the row that follows `before` for each of the word's pronunciations.
-fn rows_after(entry: Entry, before: [Cell], beats: [Beat]) -> List<List<Cell>> {
-  proved require before.size == beats.size + 1
-  claim result.size == entry.listed().size
-  claim every choice, row in result { is_row_for(row, before, entry, choice, beats) }
-
-  var rows = List<List<Cell>>()
-  for choice, pronunciation in entry.pronunciations() {
-    rows.push(row_after(entry, choice, rhythm.syllables(pronunciation), before, beats))
-  }
-
-  rows
-}
-
-fn row_after(
-  entry: Entry,
-  choice: Int,
-  syllables: [Syllable],
-  before: [Cell],
-  beats: [Beat],
-) -> List<Cell> {
-  proved require before.size == beats.size + 1
-  proved require syllables == word_phrase(entry, choice).syllables
-  claim is_row_for(result, before, entry, choice, beats)
-
-  var row = List.filled_by(before.size, first_beat => Cell {
-    cost: before[first_beat].cost.plus(cost_of_choice(entry, choice)),
-    choice,
-    first_beat,
-  })
-
-  spec whole = word_phrase(entry, choice)
-  for at, syllable in syllables {
-    invariant adds_word(row, before, Phrase { ..whole, syllables: syllables[..at] }, choice, beats)
-
-    next = rhythm.next_row(row, syllable, beats)
-    proof add_syllable(
-      next,
-      row,
-      before,
-      Phrase { ..whole, syllables: syllables[..at] },
-      syllable,
-      choice,
-      beats,
-    )
-    row = next
-  }
-
-  row
-}
-
-fn cheapest(rows: [List<Cell>]) -> List<Cell> {
-  claim is_cheapest(result, rows)
-
-  List.filled_by(rows[0].size, at => {
-    rows.map(row => row[at]).min_by(cell => cell.cost) else panic("there's a row")
-  })
-}
-
-fn trace_back(end: Cell, rows: [List<Cell>], beats: [Beat]) -> Reading {
-  claim result.choices == traced(end, rows) and result.cost == end.cost
-  claim result.form is some(form) and form == beats
-
-  var choices = List<Int>(), cell = end
-  for at, row in reverse rows {
-    invariant traced(cell, rows[..at]) + choices.reversed() == traced(end, rows)
-
-    choices.push(cell.choice)
-    cell = row[cell.first_beat]
-  }
-
-  Reading { form: beats, choices: choices.reversed(), cost: end.cost }
 }

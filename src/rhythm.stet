@@ -65,10 +65,10 @@ table fit(stress: Stress, is_flexible: Bool, beat: Beat) -> Fit {
 // only break ties.
 pub data Cost {
   stumbles: Int = 0,
-  from_dictionary: Int = 0,  // words that aren't said the house's way
-  gaps: Int = 0,             // stumbles that are an extra syllable or a missing beat
-  bends: Int = 0,            // flexible syllables that are read against their stress
-  rank: Int = 0,             // how far down their lists the pronunciations are
+  unfavored: Int = 0,  // words that aren't said a way that the search was asked to favor
+  gaps: Int = 0,       // stumbles that are an extra syllable or a missing beat
+  bends: Int = 0,      // flexible syllables that are read against their stress
+  rank: Int = 0,       // how far down their lists the pronunciations are
 }
 
 pub Cost is Ordered
@@ -76,7 +76,7 @@ pub Cost is Ordered
 pub fn Cost.plus(self, other: Cost) -> Cost {
   Cost {
     stumbles: @stumbles + other.stumbles,
-    from_dictionary: @from_dictionary + other.from_dictionary,
+    unfavored: @unfavored + other.unfavored,
     gaps: @gaps + other.gaps,
     bends: @bends + other.bends,
     rank: @rank + other.rank,
@@ -86,7 +86,7 @@ pub fn Cost.plus(self, other: Cost) -> Cost {
 pub fn Cost.minus(self, other: Cost) -> Cost {
   Cost {
     stumbles: @stumbles - other.stumbles,
-    from_dictionary: @from_dictionary - other.from_dictionary,
+    unfavored: @unfavored - other.unfavored,
     gaps: @gaps - other.gaps,
     bends: @bends - other.bends,
     rank: @rank - other.rank,

@@ -4,6 +4,7 @@ import ./patterns { Form }
 import ./pronunciations { Pronunciation }
 import ./readings { Reading, Way, from_dictionary, stumbles_in, way_of }
 import ./rhythm
+import ./search { Choices, Offer, Option, Solution }
 import ./words { Word }
 
 part proofs/small_words
@@ -40,21 +41,29 @@ pub fn first_way_choices(reading: Reading, line: [Word]) -> List<Int> {
 
   if wanted == chosen { return wanted }
 
-  // The search avoids stumbles first, and then favors the house. So it's run again on just these
-  // two ways to say each word, with the wanted one as the house's.
-  narrowed = List.filled_by(line.size, at => Word {
-    text: "",
-    entry: line[at].entry.narrowed_to(wanted[at], chosen[at]),
-  })
-
-  found = readings.fitted(narrowed, form)[0]
+  // The search avoids stumbles first, and then takes as many favored options as it can.
+  offers = List.filled_by(line.size, at => offer_either(line[at].entry, wanted[at], chosen[at]))
+  found = search.solve(offers, form)[0]
   choices =
     List.filled_by(line.size, at => if found.choices[at] == 0 { wanted[at] } else { chosen[at] })
-  prove is_with_first_ways(way_of(choices, line), way_of(chosen, line), line, form) by {
-    prove is_narrowed(narrowed, line, way_of(wanted, line), way_of(chosen, line))
-    search_gives_first_ways(found, narrowed, line, way_of(wanted, line), way_of(chosen, line), form)
-    prove way_of(choices, line) == way_of(found.choices, narrowed)
-  }
-
+  proof search_gives_first_ways(
+    found,
+    offers,
+    way_of(choices, line),
+    way_of(wanted, line),
+    way_of(chosen, line),
+    line,
+    form,
+  )
   choices
+}
+
+// Offers the wanted way, which is favored, and then the chosen way if that's another.
+fn offer_either(entry: Entry, wanted: Int, chosen: Int) -> Offer {
+  proved require 0 <= wanted < entry.listed().size and 0 <= chosen < entry.listed().size
+  claim is_either(result, entry.listed()[wanted], entry.listed()[chosen])
+
+  favored = Option { syllables: rhythm.syllables(entry.pronunciation(wanted)), is_favored: true }
+  if chosen == wanted { return [favored] }
+  [favored, Option { syllables: rhythm.syllables(entry.pronunciation(chosen)), is_favored: false }]
 }

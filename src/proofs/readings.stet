@@ -1,128 +1,5 @@
-// Why the search finds the best reading. Each cell of a row is no dearer than any way to say the
-// words so far, and its cost pays for the way that's traced back from it.
+// Why the search's solutions are the best readings, and why they still are once they're thinned.
 part of readings
-
-spec fn word_phrase(entry: Entry, choice: Int) -> Phrase {
-  Phrase {
-    syllables: if entry.listed().get(choice) is some(said) {
-      rhythm.syllables_of(said)
-    } else {
-      []
-    },
-    from_dictionary: if choice < entry.house.size { 0 } else { 1 },
-  }
-}
-
-spec fn way_phrase(way: [Pronunciation], line: [Word]) -> Phrase {
-  Phrase {
-    syllables: way.flat_map(each => rhythm.syllables_of(each)),
-    from_dictionary: from_dictionary(way, line),
-  }
-}
-
-spec fn joined(first: Phrase, second: Phrase) -> Phrase {
-  Phrase {
-    syllables: first.syllables + second.syllables,
-    from_dictionary: first.from_dictionary + second.from_dictionary,
-  }
-}
-
-spec fn stays_cheap(row: [Cell], before: [Cell], word: Phrase, beats: [Beat]) -> Bool {
-  every start: Phrase {
-    if rhythm.is_no_dearer(before, start, beats) {
-      rhythm.is_no_dearer(row, joined(start, word), beats)
-    }
-  }
-}
-
-spec fn adds_word(row: [Cell], before: [Cell], word: Phrase, choice: Int, beats: [Beat]) -> Bool {
-  row.size == beats.size + 1
-    and (every at, cell in row {
-      cell.choice == choice and rhythm.pays_for(cell, at, before, word, beats)
-    })
-    and stays_cheap(row, before, word, beats)
-}
-
-spec fn is_row_for(row: [Cell], before: [Cell], entry: Entry, choice: Int, beats: [Beat]) -> Bool {
-  adds_word(row, before, word_phrase(entry, choice), choice, beats)
-}
-
-proof fn add_syllable(
-  next: [Cell],
-  row: [Cell],
-  before: [Cell],
-  word: Phrase,
-  syllable: Syllable,
-  choice: Int,
-  beats: [Beat],
-) {
-  require rhythm.follows(next, row, syllable, beats) and adds_word(row, before, word, choice, beats)
-  claim adds_word(
-    next,
-    before,
-    Phrase { ..word, syllables: word.syllables + [syllable] },
-    choice,
-    beats,
-  )
-
-  longer = Phrase { ..word, syllables: word.syllables + [syllable] }
-
-  prove every start: Phrase {
-    if rhythm.is_no_dearer(before, start, beats) {
-      rhythm.is_no_dearer(next, joined(start, longer), beats)
-    }
-  } by {
-    // What holds for one more syllable of a line holds for any start to it.
-    rhythm.stays_no_dearer(next, row, joined(start, word), syllable, beats)
-  }
-}
-
-spec fn is_cheapest(row: [Cell], options: [List<Cell>]) -> Bool {
-  options.size > 0 and row.size == options[0].size and every at, cell in row {
-    (any option in options { option.get(at) == cell }) and every option in options {
-      at < option.size
-        and cell.cost.is_at_most(option[at].cost.stumbles, option[at].cost.from_dictionary)
-    }
-  }
-}
-
-spec fn is_chosen_cell(cell: Cell, end: Int, before: [Cell], entry: Entry, beats: [Beat]) -> Bool {
-  0 <= cell.choice < entry.listed().size
-    and rhythm.pays_for(cell, end, before, word_phrase(entry, cell.choice), beats)
-}
-
-spec fn is_word_row(row: [Cell], before: [Cell], entry: Entry, beats: [Beat]) -> Bool {
-  row.size == beats.size + 1
-    and (every at, cell in row { is_chosen_cell(cell, at, before, entry, beats) })
-    and every choice in 0..entry.listed().size {
-      stays_cheap(row, before, word_phrase(entry, choice), beats)
-    }
-}
-
-proof fn cheapest_is_word_row(
-  row: [Cell],
-  options: [List<Cell>],
-  before: [Cell],
-  entry: Entry,
-  beats: [Beat],
-) {
-  require options.size == entry.listed().size and is_cheapest(row, options)
-  require every choice, option in options { is_row_for(option, before, entry, choice, beats) }
-  claim is_word_row(row, before, entry, beats)
-}
-
-spec fn are_rows(rows: [List<Cell>], line: [Word], beats: [Beat]) -> Bool {
-  0 < rows.size <= line.size
-    and rhythm.is_first_row(rows[0], beats)
-    and every at in 0..rows.size - 1 { is_word_row(rows[at + 1], rows[at], line[at].entry, beats) }
-}
-
-spec fn traced(cell: Cell, rows: [List<Cell>]) -> [Int] {
-  claim result.size == rows.size
-
-  row = rows.last() else return []
-  traced(row.get(cell.first_beat) else cell, rows[..rows.size - 1]) + [cell.choice]
-}
 
 // The pronunciations that some choices stand for, from the start of the line.
 pub spec fn way_of(choices: [Int], line: [Word]) -> [Pronunciation] {
@@ -135,122 +12,12 @@ pub spec fn are_choices(choices: [Int], line: [Word]) -> Bool {
     and every at, choice in choices { 0 <= choice < line[at].entry.listed().size }
 }
 
-proof fn one_more_word(way: [Pronunciation], line: [Word], choice: Int) {
-  require 0 < way.size <= line.size
-  require line[way.size - 1].entry.listed().get(choice) == way[way.size - 1]
-  claim way_phrase(way, line)
-    == joined(way_phrase(way[..way.size - 1], line), word_phrase(line[way.size - 1].entry, choice))
-}
-
-proof fn row_is_no_dearer(rows: [List<Cell>], line: [Word], beats: [Beat], way: [Pronunciation]) {
-  require are_rows(rows, line, beats) and way.size < rows.size
-  require every at in 0..way.size { line[at].entry.has(way[at]) }
-  claim rhythm.is_no_dearer(rows[way.size], way_phrase(way, line), beats)
-  decreases way.size
-
-  if way.size > 0 {
-    last = way.size - 1
-    row_is_no_dearer(rows, line, beats, way[..last])
-    choice = line[last].entry.listed().find_where(each => each == way[last]) else 0
-    one_more_word(way, line, choice)
-  }
-}
-
-proof fn cell_pays_for_trace(
-  cell: Cell,
-  end: Int,
-  count: Int,
-  rows: [List<Cell>],
-  line: [Word],
-  beats: [Beat],
-) {
-  require are_rows(rows, line, beats) and 0 < count <= rows.size
-  require is_chosen_cell(cell, end, rows[count - 1], line[count - 1].entry, beats)
-  claim are_choices(traced(cell, rows[..count]), line)
-  claim cell.cost.stumbles >= stumbles_in(way_of(traced(cell, rows[..count]), line), beats[..end])
-  claim cell.cost.from_dictionary
-    == from_dictionary(way_of(traced(cell, rows[..count]), line), line)
-  decreases count
-
-  last = count - 1
-  earlier = rows[last][cell.first_beat]
-  choices = traced(cell, rows[..count])
-  way = way_of(choices, line)
-  prove way[..last] == way_of(traced(earlier, rows[..last]), line)
-  if last > 0 {
-    cell_pays_for_trace(earlier, cell.first_beat, last, rows, line, beats)
-  }
-
-  rhythm.parts_add_up(
-    way_phrase(way[..last], line).syllables,
-    word_phrase(line[last].entry, cell.choice).syllables,
-    beats,
-    cell.first_beat,
-    end,
-  )
-}
-
 // The reading says the whole line, and has the cost that it says it has.
 pub spec fn is_costed(reading: Reading, line: [Word], beats: [Beat]) -> Bool {
   reading.choices.size == line.size
     and are_choices(reading.choices, line)
     and reading.cost.stumbles == stumbles_in(way_of(reading.choices, line), beats)
-    and reading.cost.from_dictionary == from_dictionary(way_of(reading.choices, line), line)
-}
-
-// No way that says the last word as the reading does is cheaper.
-pub spec fn is_best_ending_in(reading: Reading, choice: Int, line: [Word], beats: [Beat]) -> Bool {
-  line.size > 0
-    and is_costed(reading, line, beats)
-    and reading.choices[line.size - 1] == choice
-    and every other: Way {
-      if is_way(other.words, line)
-          and line[line.size - 1].entry.listed().get(choice) == other.words[line.size - 1] {
-        reading.cost.is_at_most(stumbles_in(other.words, beats), from_dictionary(other.words, line))
-      }
-    }
-}
-
-proof fn end_is_no_dearer(
-  row: [Cell],
-  choice: Int,
-  rows: [List<Cell>],
-  line: [Word],
-  beats: [Beat],
-  way: [Pronunciation],
-) {
-  require are_rows(rows, line, beats) and rows.size == line.size
-  require is_row_for(row, rows[line.size - 1], line[line.size - 1].entry, choice, beats)
-  require is_way(way, line) and line[line.size - 1].entry.listed().get(choice) == way[line.size - 1]
-  claim row[beats.size].cost.is_at_most(stumbles_in(way, beats), from_dictionary(way, line))
-
-  row_is_no_dearer(rows, line, beats, way[..line.size - 1])
-}
-
-proof fn traced_is_best(
-  reading: Reading,
-  row: [Cell],
-  choice: Int,
-  rows: [List<Cell>],
-  line: [Word],
-  beats: [Beat],
-) {
-  require are_rows(rows, line, beats) and rows.size == line.size
-  require 0 <= choice < line[line.size - 1].entry.listed().size
-  require is_row_for(row, rows[line.size - 1], line[line.size - 1].entry, choice, beats)
-  require reading.choices == traced(row[beats.size], rows) and reading.cost == row[beats.size].cost
-  claim is_best_ending_in(reading, choice, line, beats)
-
-  cell_pays_for_trace(row[beats.size], beats.size, rows.size, rows, line, beats)
-  prove reading.choices[line.size - 1] == choice
-  prove every other: Way {
-    if is_way(other.words, line)
-        and line[line.size - 1].entry.listed().get(choice) == other.words[line.size - 1] {
-      reading.cost.is_at_most(stumbles_in(other.words, beats), from_dictionary(other.words, line))
-    }
-  } by {
-    end_is_no_dearer(row, choice, rows, line, beats, other.words)
-  }
+    and reading.cost.unfavored == from_dictionary(way_of(reading.choices, line), line)
 }
 
 pub spec fn Reading.last_word(self, line: [Word]) -> Pronunciation? {
@@ -274,6 +41,95 @@ pub spec fn covers(found: [Reading], line: [Word], form: Form) -> Bool {
   }
 }
 
+spec fn is_full_offer(offer: Offer, entry: Entry) -> Bool {
+  offer.size == entry.listed().size and every choice, option in offer {
+    option.syllables == rhythm.syllables_of(entry.listed()[choice])
+      and option.is_favored == entry.house.has(entry.listed()[choice])
+  }
+}
+
+spec fn are_full_offers(offers: [Offer], line: [Word]) -> Bool {
+  offers.size == line.size and every at, offer in offers { is_full_offer(offer, line[at].entry) }
+}
+
+// The options that are chosen have the syllables of these pronunciations.
+pub spec fn are_options_for(choices: [Int], offers: [Offer], way: [Pronunciation]) -> Bool {
+  choices.size == way.size
+    and search.are_offered(choices, offers)
+    and every at, choice in choices { offers[at][choice].syllables == rhythm.syllables_of(way[at]) }
+}
+
+pub proof fn same_syllables(choices: [Int], offers: [Offer], way: [Pronunciation]) {
+  require are_options_for(choices, offers, way)
+  claim search.phrase_of(choices, offers).syllables
+    == way.flat_map(each => rhythm.syllables_of(each))
+  decreases way.size
+
+  if way.size > 0 {
+    same_syllables(choices[..way.size - 1], offers, way[..way.size - 1])
+  }
+}
+
+// The search counts the same for these choices as the claims do for their pronunciations.
+proof fn same_cost(
+  choices: [Int],
+  offers: [Offer],
+  way: [Pronunciation],
+  line: [Word],
+  form: Form,
+) {
+  require are_full_offers(offers, line) and choices.size == way.size and are_choices(choices, line)
+  require every at, choice in choices { line[at].entry.listed()[choice] == way[at] }
+  claim search.stumbles_in(choices, offers, form) == stumbles_in(way, form)
+  claim search.unfavored_in(choices, offers) == from_dictionary(way, line)
+  decreases way.size
+
+  same_syllables(choices, offers, way)
+  if way.size > 0 {
+    same_cost(choices[..way.size - 1], offers, way[..way.size - 1], line, form)
+  }
+}
+
+spec fn choices_of(way: [Pronunciation], line: [Word]) -> [Int] {
+  range_list(0, min(way.size, line.size))
+    .map(at => line[at].entry.listed().find_where(each => each == way[at]) else 0)
+}
+
+proof fn solutions_cover(
+  found: [Reading],
+  solutions: [Solution],
+  offers: [Offer],
+  line: [Word],
+  form: Form,
+) {
+  require are_full_offers(offers, line) and line.size > 0
+  require found.size == solutions.size and solutions.size == offers[offers.size - 1].size
+  require every choice, solution in solutions {
+    search.is_best_ending_in(solution, choice, offers, form)
+      and found[choice] == Reading { form, choices: solution.choices, cost: solution.cost }
+  }
+
+  claim covers(found, line, form)
+  claim every reading in found { is_costed(reading, line, form) }
+
+  prove every choice, reading in found { is_costed(reading, line, form) } by {
+    prove search.is_best_ending_in(solutions[choice], choice, offers, form)
+    same_cost(reading.choices, offers, way_of(reading.choices, line), line, form)
+  }
+
+  prove every other: Way {
+    if is_way(other.words, line) {
+      any reading in found { reading.stands_for(other.words, form, line) }
+    }
+  } by {
+    choices = Choices { list: choices_of(other.words, line) }
+    same_cost(choices.list, offers, other.words, line, form)
+    last = choices.list[line.size - 1]
+    prove search.is_best_ending_in(solutions[last], last, offers, form)
+    prove found[last].stands_for(other.words, form, line)
+  }
+}
+
 pub spec fn Reading.is_of(self, line: [Word], pattern: Pattern) -> Bool {
   @form is some(form) and pattern.forms.has(form) and is_costed(self, line, form)
 }
@@ -291,7 +147,7 @@ pub spec fn are_best(found: [Reading], line: [Word], pattern: Pattern) -> Bool {
 
 // It costs no more than the other, and a rhyme can't tell them apart.
 spec fn Reading.replaces(self, other: Reading) -> Bool {
-  @ends_like(other) and @cost.is_at_most(other.cost.stumbles, other.cost.from_dictionary)
+  @ends_like(other) and @cost.is_at_most(other.cost.stumbles, other.cost.unfavored)
 }
 
 // Each reading that's dropped has more stumbles than one that's kept, or is replaced by one.
@@ -306,7 +162,7 @@ pub spec fn is_thinned(kept: [Reading], all: [Reading]) -> Bool {
 pub spec fn is_cheapest_first(found: [Reading]) -> Bool {
   every later in 0..found.size {
     every at in 0..later {
-      found[at].cost.is_at_most(found[later].cost.stumbles, found[later].cost.from_dictionary)
+      found[at].cost.is_at_most(found[later].cost.stumbles, found[later].cost.unfavored)
     }
   }
 }

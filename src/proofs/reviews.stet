@@ -62,7 +62,7 @@ proof fn candidate_is_as_good(
   prove found[rival].cost.stumbles == reading.cost.stumbles
   if line.size > 0 and reading.cost.stumbles == readings.stumbles_in(other, beats) {
     prove if chosen <= rival {
-      reading.cost.from_dictionary <= readings.from_dictionary(other, line)
+      reading.cost.unfavored <= readings.from_dictionary(other, line)
     }
 
     if goal is :rhyme(target) { prove reviewed.last_word() == reading.last_word(line) }

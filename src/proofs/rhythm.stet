@@ -3,17 +3,17 @@ part of rhythm
 
 pub spec fn is_first_row(row: [Cell], beats: [Beat]) -> Bool {
   row.size == beats.size + 1
-    and every at, cell in row { cell.cost.stumbles == at and cell.cost.from_dictionary == 0 }
+    and every at, cell in row { cell.cost.stumbles == at and cell.cost.unfavored == 0 }
 }
 
 // Compares a cost with these counts, leaving out the later tie-breaks.
-pub spec fn Cost.is_at_most(self, stumble_count: Int, from_dictionary: Int) -> Bool {
-  @stumbles < stumble_count or (@stumbles == stumble_count and @from_dictionary <= from_dictionary)
+pub spec fn Cost.is_at_most(self, stumble_count: Int, unfavored: Int) -> Bool {
+  @stumbles < stumble_count or (@stumbles == stumble_count and @unfavored <= unfavored)
 }
 
 spec fn is_step_after(cell: Cell, before: Cell, added: Int) -> Bool {
   cell.cost.stumbles == before.cost.stumbles + added
-    and cell.cost.from_dictionary == before.cost.from_dictionary
+    and cell.cost.unfavored == before.cost.unfavored
     and cell.choice == before.choice
     and cell.first_beat == before.first_beat
 }
@@ -34,9 +34,9 @@ spec fn is_cheapest_step(
   clash: Int,
 ) -> Bool {
   (is_step_after(cell, on_beat, clash) or is_gap_after(cell, extra) or is_gap_after(cell, missing))
-    and cell.cost.is_at_most(on_beat.cost.stumbles + clash, on_beat.cost.from_dictionary)
-    and cell.cost.is_at_most(extra.cost.stumbles + 1, extra.cost.from_dictionary)
-    and cell.cost.is_at_most(missing.cost.stumbles + 1, missing.cost.from_dictionary)
+    and cell.cost.is_at_most(on_beat.cost.stumbles + clash, on_beat.cost.unfavored)
+    and cell.cost.is_at_most(extra.cost.stumbles + 1, extra.cost.unfavored)
+    and cell.cost.is_at_most(missing.cost.stumbles + 1, missing.cost.unfavored)
 }
 
 pub spec fn follows(next: [Cell], row: [Cell], syllable: Syllable, beats: [Beat]) -> Bool {
@@ -102,13 +102,13 @@ pub proof fn parts_add_up(
   if split < end { parts_add_up(first, second, beats, split, end - 1) }
 }
 
-// The syllables of some words, and how many of them aren't said the house's way.
-pub spec data Phrase { syllables: List<Syllable>, from_dictionary: Int }
+// The syllables of some words, and how many of them aren't said a favored way.
+pub spec data Phrase { syllables: List<Syllable>, unfavored: Int }
 
 // No cell costs more than it would to say this on its beats.
 pub spec fn is_no_dearer(row: [Cell], phrase: Phrase, beats: [Beat]) -> Bool {
   row.size == beats.size + 1 and every at, cell in row {
-    cell.cost.is_at_most(fewest_stumbles(phrase.syllables, beats[..at]), phrase.from_dictionary)
+    cell.cost.is_at_most(fewest_stumbles(phrase.syllables, beats[..at]), phrase.unfavored)
   }
 }
 
@@ -130,8 +130,7 @@ pub spec fn pays_for(cell: Cell, end: Int, before: [Cell], word: Phrase, beats: 
     and cell.cost.stumbles
       >= before[cell.first_beat].cost.stumbles
         + fewest_stumbles(word.syllables, beats[cell.first_beat..end])
-    and cell.cost.from_dictionary
-      == before[cell.first_beat].cost.from_dictionary + word.from_dictionary
+    and cell.cost.unfavored == before[cell.first_beat].cost.unfavored + word.unfavored
 }
 
 // A line can't stumble more for having syllables that suit more beats.

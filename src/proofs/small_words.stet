@@ -41,19 +41,22 @@ pub spec fn is_with_first_ways(
     and prefers_first_ways(way, line, form)
 }
 
-spec fn is_narrowed(
-  narrowed: [Word],
-  line: [Word],
-  wanted: [Pronunciation],
-  was: [Pronunciation],
-) -> Bool {
-  narrowed.size == line.size
-    and wanted.size == line.size
-    and was.size == line.size
-    and every at in 0..line.size {
-      narrowed[at].entry.house == [wanted[at]]
-        and narrowed[at].entry.dictionary == if was[at] == wanted[at] { [] } else { [was[at]] }
-    }
+spec fn is_either(offer: Offer, wanted: Pronunciation, was: Pronunciation) -> Bool {
+  offer.size == (if was == wanted { 1 } else { 2 }) and every choice, option in offer {
+    option.syllables == rhythm.syllables_of(if choice == 0 { wanted } else { was })
+      and option.is_favored == (choice == 0)
+  }
+}
+
+spec fn are_either(offers: [Offer], wanted: [Pronunciation], was: [Pronunciation]) -> Bool {
+  offers.size == wanted.size
+    and offers.size == was.size
+    and every at, offer in offers { is_either(offer, wanted[at], was[at]) }
+}
+
+// The search's choices for a way that takes each word from one of those two.
+spec fn choices_for(way: [Pronunciation], wanted: [Pronunciation]) -> Choices {
+  Choices { list: range_list(0, way.size).map(at => if wanted.get(at) == way[at] { 0 } else { 1 }) }
 }
 
 spec fn is_all_first(wanted: [Pronunciation], was: [Pronunciation], line: [Word]) -> Bool {
@@ -73,12 +76,6 @@ proof fn house_gains(other: [Pronunciation], way: [Pronunciation], line: [Word])
   }
 
   claim from_dictionary(other, line) <= from_dictionary(way, line)
-  claim if from_dictionary(other, line) == from_dictionary(way, line) {
-    every at in 0..way.size {
-      line[at].entry.house.has(way[at]) == line[at].entry.house.has(other[at])
-    }
-  }
-
   decreases way.size
 
   if way.size > 0 {
@@ -86,35 +83,62 @@ proof fn house_gains(other: [Pronunciation], way: [Pronunciation], line: [Word])
   }
 }
 
-proof fn search_gives_first_ways(
-  found: Reading,
-  narrowed: [Word],
-  line: [Word],
+// A way that takes each word from `wanted` or from `was` is on offer, so the search does no worse.
+proof fn does_no_worse(
+  found: Solution,
+  offers: [Offer],
+  way: [Pronunciation],
   wanted: [Pronunciation],
   was: [Pronunciation],
   form: Form,
 ) {
-  require is_all_first(wanted, was, line) and is_narrowed(narrowed, line, wanted, was)
-  require readings.is_best_ending_in(found, 0, narrowed, form)
-  claim is_with_first_ways(way_of(found.choices, narrowed), was, line, form)
+  require are_either(offers, wanted, was) and search.is_best_ending_in(found, 0, offers, form)
+  require way.size == offers.size and way.last() == wanted.last()
+  require every at, said in way { said == wanted[at] or said == was[at] }
+  claim search.are_offered(choices_for(way, wanted).list, offers)
+  claim found.cost.is_at_most(
+    stumbles_in(way, form),
+    search.unfavored_in(choices_for(way, wanted).list, offers),
+  )
 
-  way = way_of(found.choices, narrowed)
+  readings.same_syllables(choices_for(way, wanted).list, offers, way)
+}
+
+proof fn search_gives_first_ways(
+  found: Solution,
+  offers: [Offer],
+  way: [Pronunciation],
+  wanted: [Pronunciation],
+  was: [Pronunciation],
+  line: [Word],
+  form: Form,
+) {
+  require is_all_first(wanted, was, line) and are_either(offers, wanted, was)
+  require search.is_best_ending_in(found, 0, offers, form)
+  require way.size == line.size and every at, said in way {
+    said == if found.choices[at] == 0 { wanted[at] } else { was[at] }
+  }
+
+  claim is_with_first_ways(way, was, line, form)
+
   prove only_adds_first_ways(way, was, line)
-  house_gains(way, was, line)
 
-  // The way that was first chosen is on offer, so the search does no worse.
-  before = Way { words: was }
-  prove readings.is_way(before.words, narrowed)
+  house_gains(way, was, line)
+  readings.same_syllables(found.choices, offers, way)
+  prove found.cost.stumbles == stumbles_in(way, form)
+  does_no_worse(found, offers, was, wanted, was, form)
 
   prove every other: Way {
     if only_adds_first_ways(other.words, way, line) and other.words != way {
       stumbles_in(other.words, form) > stumbles_in(way, form)
     }
   } by {
-    // The other way is on offer too, and is more often the wanted one, so it lost on stumbles.
+    // The other way is on offer too, and more of it is favored, so it lost on stumbles.
     prove every at in 0..line.size { other.words[at] == way[at] or other.words[at] == wanted[at] }
-    house_gains(other.words, way, narrowed)
-    prove from_dictionary(other.words, narrowed) < from_dictionary(way, narrowed)
+    does_no_worse(found, offers, other.words, wanted, was, form)
+    choices = choices_for(other.words, wanted).list
+    search.favor_adds_up(choices, found.choices, offers)
+    prove search.unfavored_in(choices, offers) < found.cost.unfavored
   }
 }
 
