@@ -8,16 +8,6 @@ import ./words { Word }
 // The names of a word's sounds, from a stressed vowel to the end.
 pub type Ending = List<Text>
 
-// An ending is really how the word ends, and it begins with a stressed vowel if the word has one.
-spec fn is_rhyming_part(ending: [Text], sounds: [Sound]) -> Bool {
-  start = sounds.size - ending.size
-  0 <= start < sounds.size
-    and (every at in 0..ending.size { ending[at] == sounds[start + at].name })
-    and (is_stressed(sounds[start]) or not sounds.any(sound => is_stressed(sound)))
-}
-
-spec fn is_stressed(sound: Sound) -> Bool { sound.stress == :primary or sound.stress == :secondary }
-
 spec fn has_stress(sounds: [Sound], from: Int, stress: Stress) -> Bool {
   any at in 0..sounds.size { at >= from and sounds[at].stress == stress }
 }
@@ -44,8 +34,6 @@ pub spec fn is_ending(ending: [Text], pronunciation: Pronunciation) -> Bool {
 }
 
 pub fn endings(pronunciation: Pronunciation) -> List<Ending> {
-  claim every ending in result { is_rhyming_part(ending, pronunciation.sounds) }
-
   // It finds every ending and nothing else, and each word has at least one.
   claim every ending: Ending { result.has(ending) == is_ending(ending, pronunciation) }
   claim not result.is_empty()
