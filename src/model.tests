@@ -267,7 +267,7 @@ fn check_rhyme(group: [Outcome], must_end_alike: Bool) {
   }
 
   target = match known[0].rhyme {
-    :kept(target) | :missed(target) => target
+    :kept(target) | :missed(target, _) => target
     :not_needed | :unchecked => panic("the rhyme wasn't checked")
   }
 
@@ -293,7 +293,8 @@ fn check_rhyme(group: [Outcome], must_end_alike: Bool) {
     } else if line.chosen().keeps(pair) {
       expect line.rhyme == :kept(target)
     } else {
-      expect line.rhyme == :missed(target)
+      :missed(missed, miss) = line.rhyme else panic("the rhyme wasn't missed")
+      expect missed == target and (miss is :wrong_beat(_, _, _)) == own.has(pair.ending)
 
       // A note on the last beat needs a line to name.
       expect not own.has(pair.ending) or target.first_with_form is not none

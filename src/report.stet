@@ -1,8 +1,7 @@
 // Writes what the check command prints.
 import unicode
 import ./patterns
-import ./reviews { LineReview, SaidWord, Target }
-import ./rhymes
+import ./reviews { LineReview, Miss, SaidWord, Target }
 import ./rhythm { Beat, Stumble }
 import ./spelling
 import ./verses { Verse }
@@ -34,7 +33,7 @@ spec fn needs_blank(said: [SaidWord], key: Text) -> Bool {
 }
 
 pub spec fn is_faulty(review: LineReview) -> Bool {
-  review.stumbles?.size != 0 or review.rhyme is :missed(_)
+  review.stumbles?.size != 0 or review.rhyme is :missed(_, _)
 }
 
 pub fn Report.add(edit self, file_name: Str, verse: Verse, lines: [LineReview]) {
@@ -63,7 +62,7 @@ fn Report.add_line(edit self, review: LineReview) {
   @body.add(format_line(review))
   @lines += 1
   if review.stumbles is some(found) { @stumbles += found.size }
-  if review.rhyme is :missed(_) { @missed_rhymes += 1 }
+  if review.rhyme is :missed(_, _) { @missed_rhymes += 1 }
   add_unknown(edit @unknown, review.words)
 }
 
@@ -150,25 +149,21 @@ fn notes(review: LineReview, places: [Place]) -> List<Text> {
   match review.rhyme {
     :not_needed | :kept(_) => {}
     :unchecked => found.push("rhyme not checked: it takes two lines that end in known words")
-    :missed(target) => found.push("missed rhyme: {describe_miss(review, target)}")
+    :missed(target, miss) => found.push("missed rhyme: {describe_miss(review, target, miss)}")
   }
 
   found
 }
 
-fn describe_miss(review: LineReview, target: Target) -> Text {
+fn describe_miss(review: LineReview, target: Target, miss: Miss) -> Text {
   last = review.words[review.words.size - 1]
-  sounds = last.pronunciation else panic("only a known word can miss a rhyme")
-  if not rhymes.endings(sounds).has(target.end.ending) {
-    return "\"{last.text}\" ({sounds.text()}) lacks the rhyme {target.end.ending.join(" ")}"
-      + " of \"{target.first.text}\" on line {target.first.line_number}"
+  match miss {
+    :wrong_sounds(own) =>
+      "\"{last.text}\" ({own.text()}) lacks the rhyme {target.end.ending.join(" ")}"
+        + " of \"{target.first.text}\" on line {target.first.line_number}"
+    :wrong_beat(own, wanted, other) => "\"{last.text}\" ends on a {own.name} beat,"
+      + " but \"{other.text}\" on line {other.line_number} ends on a {wanted.name} one"
   }
-
-  (some(own), some(wanted)) = (review.form?.last(), target.end.last_beat)
-    else panic("a line that has the sounds can only miss the beat")
-  other = target.first_with_form else panic("only a line with a form can outvote this one's beat")
-  "\"{last.text}\" ends on a {own.name} beat,"
-    + " but \"{other.text}\" on line {other.line_number} ends on a {wanted.name} one"
 }
 
 fn stress_digits(word: SaidWord) -> Text {

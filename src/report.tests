@@ -76,7 +76,7 @@ test "the report shows each unknown word, stumble and missed rhyme of the text" 
   expect (blanks else "").lines().map(blank => "{blank}") == Set.of(unknown).keys()
   expect body.count("?") == unknown.size
   expect body.count("stumble: ") == reviewed.sum(line => line.stumbles?.size else 0)
-  expect body.count("missed rhyme: ") == reviewed.count(line => line.rhyme is :missed(_))
+  expect body.count("missed rhyme: ") == reviewed.count(line => line.rhyme is :missed(_, _))
 }
 
 table NotedWord | text: Str | first: Str {

@@ -5,7 +5,7 @@ import ./patterns { Form }
 import ./pronunciations { Pronunciation }
 import ./readings { Way }
 import ./rhymes { Candidate, Ending, LineEnd }
-import ./rhythm { Stumble, Syllable }
+import ./rhythm { Beat, Stumble, Syllable }
 import ./small_words
 import ./verses { RhymeGroup, Verse, VerseLine }
 import ./words { Word }
@@ -20,7 +20,12 @@ pub data LastWord { text: Text, line_number: Int }
 // What a group rhymes on, with the first line that keeps it, and the first such that has a form.
 pub data Target { end: LineEnd, first: LastWord, first_with_form: LastWord? }
 
-pub type Rhyme = not_needed | unchecked | kept(Target) | missed(Target)
+// Why a line misses its rhyme. It's faulted for its last beat only if it has the sounds.
+pub type Miss =
+  | wrong_sounds(own: Pronunciation)
+  | wrong_beat(own: Beat, wanted: Beat, kept_by: LastWord)
+
+pub type Rhyme = not_needed | unchecked | kept(Target) | missed(Target, Miss)
 
 // `form` and `stumbles` are none if the rhythm can't be judged.
 pub type LineReview {
@@ -35,7 +40,8 @@ pub type LineReview {
   // The same form and pronunciations give both verdicts.
   claim @stumbles == stumbles_of(@words, @form)
   claim if @rhyme is :kept(target) { keeps_end(@words, @form, target.end) == true }
-  claim if @rhyme is :missed(target) { keeps_end(@words, @form, target.end) == false }
+  claim if @rhyme is :missed(target, _) { keeps_end(@words, @form, target.end) == false }
+  claim if @rhyme is :missed(target, miss) { miss.is_true_of(@words, @form, target) }
 
   // An unknown word is never counted, so its line has no form, and no verdict on its rhythm.
   claim (@form is none) == (@stumbles is none)
@@ -77,7 +83,7 @@ spec fn LineReview.is_as_good_as(self, other: [Pronunciation], form: Form, found
   }
 
   last = other.last() else return true
-  if @rhyme is :missed(target) and target.end.is_kept_by(last, form) { return false }
+  if @rhyme is :missed(target, _) and target.end.is_kept_by(last, form) { return false }
   if @rhyme is :kept(target) and not target.end.is_kept_by(last, form) { return true }
   readings.from_dictionary(way_in(@words), found) <= readings.from_dictionary(other, found)
 }
@@ -101,7 +107,7 @@ spec fn LineReview.last_word(self) -> Pronunciation? { @words.last()?.pronunciat
 
 spec fn LineReview.target(self) -> Target? {
   match @rhyme {
-    :kept(target) | :missed(target) => target
+    :kept(target) | :missed(target, _) => target
     :not_needed | :unchecked => none
   }
 }
@@ -150,8 +156,8 @@ pub fn review(verse: Verse, merged: Lexicon) -> List<LineReview> {
   claim every a in 0..result.size {
     every b in 0..a {
       if should_rhyme(result[a], result[b]) {
-        result[a].rhyme is :missed(_)
-          or result[b].rhyme is :missed(_)
+        result[a].rhyme is :missed(_, _)
+          or result[b].rhyme is :missed(_, _)
           or share_an_ending(result[a], result[b])
       }
     }
@@ -161,8 +167,8 @@ pub fn review(verse: Verse, merged: Lexicon) -> List<LineReview> {
   claim every a in 0..result.size {
     every b in 0..a {
       if should_rhyme(result[a], result[b]) and verse.has_two_last_beats() {
-        result[a].rhyme is :missed(_)
-          or result[b].rhyme is :missed(_)
+        result[a].rhyme is :missed(_, _)
+          or result[b].rhyme is :missed(_, _)
           or not end_on_different_beats(result[a], result[b])
       }
     }
@@ -345,20 +351,41 @@ fn stumbles_of(said: [SaidWord], form: Form?) -> List<Stumble>? {
 }
 
 fn rhyme_of(said: [SaidWord], form: Form?, goal: Goal) -> Rhyme {
+  proved require if form is some(beats) { beats.size > 0 }
   claim is_verdict(result, said, form, goal)
 
   match goal {
     :nothing => :not_needed
     :unknown => :unchecked
-    :rhyme(target) => match keeps_end(said, form, target.end) {
-      some(true) => :kept(target)
-      some(false) => :missed(target)
-      none => :unchecked
+    :rhyme(target) => {
+      last = said.last()?.pronunciation else return :unchecked
+      if miss_of(last, form, target) is some(miss) { :missed(target, miss) } else { :kept(target) }
     }
   }
 }
 
+// Returns none if the line keeps its rhyme. One that has no form suits either last beat.
+fn miss_of(last_word: Pronunciation, form: Form?, target: Target) -> Miss? {
+  if not rhymes.endings(last_word).has(target.end.ending) { return :wrong_sounds(last_word) }
+
+  (own, wanted) = (try form?.last(), try target.end.last_beat)
+  if own == wanted { return none }
+  kept_by = target.first_with_form else panic("only a line with a form can outvote this one's beat")
+  :wrong_beat(own, wanted, kept_by)
+}
+
 // Returns none if the line doesn't end in a known word.
-fn keeps_end(said: [SaidWord], form: Form?, end: LineEnd) -> Bool? {
-  rhymes.endings(try said.last()?.pronunciation).has(end.ending) and end.allows(form)
+spec fn keeps_end(said: [SaidWord], form: Form?, end: LineEnd) -> Bool? {
+  end.is_kept_by(try said.last()?.pronunciation, form)
+}
+
+spec fn Miss.is_true_of(self, said: [SaidWord], form: Form?, target: Target) -> Bool {
+  last = said.last()?.pronunciation else return false
+  match self {
+    :wrong_sounds(own) => own == last and not rhymes.is_ending(target.end.ending, last)
+    :wrong_beat(own, wanted, kept_by) => rhymes.is_ending(target.end.ending, last)
+      and form?.last() == own
+      and target.end.last_beat == wanted
+      and target.first_with_form == kept_by
+  }
 }

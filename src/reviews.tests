@@ -14,7 +14,7 @@ fn verdicts(lines: [LineReview]) -> Text {
       :not_needed => "free"
       :unchecked => "unchecked"
       :kept(_) => "kept"
-      :missed(target) => "missed:{target.first.text}"
+      :missed(target, _) => "missed:{target.first.text}"
     })
     .join(" ")
 }

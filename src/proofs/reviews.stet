@@ -6,9 +6,10 @@ spec fn is_verdict(rhyme: Rhyme, said: [SaidWord], form: Form?, goal: Goal) -> B
   match goal {
     :nothing => rhyme == :not_needed
     :unknown => rhyme == :unchecked
-    :rhyme(target) => match said.last()?.pronunciation {
-      some(last) => rhyme
-        == if target.end.is_kept_by(last, form) { :kept(target) } else { :missed(target) }
+    :rhyme(target) => match keeps_end(said, form, target.end) {
+      some(true) => rhyme == :kept(target)
+      some(false) =>
+        rhyme is :missed(missed, miss) and missed == target and miss.is_true_of(said, form, target)
       none => rhyme == :unchecked
     }
   }
@@ -91,7 +92,7 @@ proof fn two_make_a_rhyme(drafts: [Draft], a: Int, b: Int) {
 spec fn are_checked_together(a: LineReview, b: LineReview) -> Bool {
   a.target() is not none
     and a.target() == b.target()
-    and if a.rhyme is not :missed(_) and b.rhyme is not :missed(_) {
+    and if a.rhyme is not :missed(_, _) and b.rhyme is not :missed(_, _) {
       share_an_ending(a, b)
         and (a.target()?.end.last_beat is none or not end_on_different_beats(a, b))
     }
