@@ -60,75 +60,6 @@ type Draft { line: VerseLine, words: List<Word>, candidates: List<Candidate> }
 // known word.
 type Goal = nothing | unknown | rhyme(Target)
 
-spec fn way_in(said: [SaidWord]) -> [Pronunciation] { said.filter_map(word => word.pronunciation) }
-
-// A known word is said in one of its listed ways, and is marked as an alternate just when that
-// isn't its first. An unknown word isn't said at all.
-pub spec fn says(said: [SaidWord], found: [Word]) -> Bool {
-  said.size == found.size and every at, word in found {
-    said[at].text == word.text and match said[at].pronunciation {
-      some(pronunciation) => word.entry.has(pronunciation)
-        and said[at].is_alternate == (word.entry.listed().first() != pronunciation)
-      none => word.entry.listed().size == 0
-    }
-  }
-}
-
-// The other way has more stumbles on this form. Or it has as many, and doesn't save a missed rhyme,
-// and either loses a kept rhyme or says no more words the house's way.
-spec fn LineReview.is_as_good_as(self, other: [Pronunciation], form: Form, found: [Word]) -> Bool {
-  reported = @stumbles else return false
-  if reported.size != readings.stumbles_in(other, form) {
-    return reported.size < readings.stumbles_in(other, form)
-  }
-
-  last = other.last() else return true
-  if @rhyme is :missed(target, _) and target.end.is_kept_by(last, form) { return false }
-  if @rhyme is :kept(target) and not target.end.is_kept_by(last, form) { return true }
-  readings.from_dictionary(way_in(@words), found) <= readings.from_dictionary(other, found)
-}
-
-spec fn LineReview.is_best(self, found: [Word]) -> Bool {
-  every form in @line.pattern.forms {
-    every other: Way {
-      if readings.is_way(other.words, found) { @is_as_good_as(other.words, form, found) }
-    }
-  }
-}
-
-spec fn LineReview.prefers_first_ways(self, found: [Word]) -> Bool {
-  if @form is some(form) {
-    small_words.prefers_first_ways(way_in(@words), found, form)
-      and small_words.only_adds_stress(way_in(@words), found)
-  }
-}
-
-spec fn LineReview.last_word(self) -> Pronunciation? { @words.last()?.pronunciation }
-
-spec fn LineReview.target(self) -> Target? {
-  match @rhyme {
-    :kept(target) | :missed(target, _) => target
-    :not_needed | :unchecked => none
-  }
-}
-
-spec fn should_rhyme(a: LineReview, b: LineReview) -> Bool {
-  a.line.group is not none
-    and a.line.group == b.line.group
-    and a.last_word() is not none
-    and b.last_word() is not none
-}
-
-spec fn share_an_ending(a: LineReview, b: LineReview) -> Bool {
-  a.last_word() is some(first) and b.last_word() is some(second) and any ending: Ending {
-    rhymes.is_ending(ending, first) and rhymes.is_ending(ending, second)
-  }
-}
-
-spec fn end_on_different_beats(a: LineReview, b: LineReview) -> Bool {
-  a.form is some(first) and b.form is some(second) and first.last() != second.last()
-}
-
 pub fn review(verse: Verse, merged: Lexicon) -> List<LineReview> {
   // Each line is reviewed, and no other form or way to say its words is better.
   claim result.size == verse.lines.size
@@ -189,21 +120,7 @@ pub fn review(verse: Verse, merged: Lexicon) -> List<LineReview> {
   drafts = verse.lines.map(line => Draft.new(line, merged))
   goals = goals_of(drafts, verse.must_end_alike())
   reviewed = drafts.map(draft => draft.review(goals[draft.line.group]))
-  prove every a in 0..reviewed.size {
-    every b in 0..a {
-      if should_rhyme(reviewed[a], reviewed[b]) { are_checked_together(reviewed[a], reviewed[b]) }
-    }
-  } by {
-    prove says(reviewed[a].words, drafts[a].words) and says(reviewed[b].words, drafts[b].words)
-    prove reviewed[a].line == drafts[a].line and reviewed[b].line == drafts[b].line
-    two_make_a_rhyme(drafts, a, b)
-    prove goals.get(drafts[a].line.group) is some(goal)
-      and is_goal_for(goal, drafts[a].line.group, drafts)
-
-    // Two lines that keep one goal share its ending, and its last beat if it has one.
-    same_goal(reviewed[a], reviewed[b], goals[drafts[a].line.group])
-  }
-
+  proof rhymes_are_checked_together(reviewed, drafts, goals)
   reviewed
 }
 
@@ -228,12 +145,8 @@ fn goal_of(group: [Draft], must_end_alike: Bool) -> Goal {
   claim (result is :rhyme(_)) == (known_endings(group) >= 2)
   claim result.has_beat_just_if(must_end_alike)
 
-  prove every draft in group {
-    draft.candidates[0].endings.is_empty() != rhymes.ends_in_known_word(draft.words)
-  }
-
   if group.size < 2 { return :nothing }
-  if group.count(draft => not draft.candidates[0].endings.is_empty()) < 2 { return :unknown }
+  if group.count(draft => draft.ends_in_known_word()) < 2 { return :unknown }
 
   end = rhymes.best_end(group.map(draft => draft.candidates), must_end_alike)
     else panic("two of the lines have endings")
@@ -247,6 +160,10 @@ fn goal_of(group: [Draft], must_end_alike: Bool) -> Goal {
   })
 }
 
+fn Draft.ends_in_known_word(self) -> Bool {
+  @words.last() is some(last) and not last.entry.is_unknown()
+}
+
 fn Draft.can_keep(self, end: LineEnd) -> Bool { @candidates.any(each => each.keeps(end)) }
 
 fn Draft.has_form(self) -> Bool { @candidates[0].reading.form is not none }
@@ -255,44 +172,21 @@ fn Draft.last_word(self) -> LastWord {
   LastWord { text: @words[@words.size - 1].text, line_number: @line.number }
 }
 
-// Takes the cheapest candidate that meets the goal, or else the cheapest of all. Its small words
-// get their first ways last, so that they don't change what else is chosen.
+// Returns the position of the cheapest candidate that meets the goal, or else the cheapest of all.
+fn Draft.best_for(self, goal: Goal) -> Int {
+  @candidates.find_where(each => goal is :rhyme(target) and each.keeps(target.end)) else 0
+}
+
+// Small words get their first ways last, so that they don't change what else is chosen.
 fn Draft.review(self, goal: Goal) -> LineReview {
   claim result.line == @line and says(result.words, @words) and result.is_best(@words)
   claim result.prefers_first_ways(@words)
   claim is_verdict(result.rhyme, result.words, result.form, goal)
 
-  at = @candidates.find_where(each => goal is :rhyme(target) and each.keeps(target.end)) else 0
-  reading = @candidates[at].reading
+  reading = @candidates[@best_for(goal)].reading
   choices = small_words.first_way_choices(reading, @words)
   reviewed = review_line(@line, @words, reading.form, choices, goal)
-  prove if reading.form is some(form) {
-    small_words.is_with_first_ways(
-      way_in(reviewed.words),
-      readings.way_of(reading.choices, @words),
-      @words,
-      form,
-    )
-  } by {
-    every_word_is_said(reviewed.words, readings.way_of(choices, @words))
-  }
-
-  prove if reading.form is not none {
-    small_words.only_adds_stress(way_in(reviewed.words), @words)
-  } by {
-    if reading.form is some(form) {
-      small_words.other_ways_add_stress(way_in(reviewed.words), @words, form)
-    }
-  }
-
-  prove every form in @line.pattern.forms {
-    every other: Way {
-      if readings.is_way(other.words, @words) { reviewed.is_as_good_as(other.words, form, @words) }
-    }
-  } by {
-    candidate_is_as_good(self, goal, at, reviewed, other, form)
-  }
-
+  proof review_is_best(self, goal, choices, reviewed)
   reviewed
 }
 
@@ -374,6 +268,22 @@ fn miss_of(last_word: Pronunciation, form: Form?, target: Target) -> Miss? {
   :wrong_beat(own, wanted, kept_by)
 }
 
+// --- The terms that the claims above are written in ---
+
+spec fn way_in(said: [SaidWord]) -> [Pronunciation] { said.filter_map(word => word.pronunciation) }
+
+// A known word is said in one of its listed ways, and is marked as an alternate just when that
+// isn't its first. An unknown word isn't said at all.
+pub spec fn says(said: [SaidWord], found: [Word]) -> Bool {
+  said.size == found.size and every at, word in found {
+    said[at].text == word.text and match said[at].pronunciation {
+      some(pronunciation) => word.entry.has(pronunciation)
+        and said[at].is_alternate == (word.entry.listed().first() != pronunciation)
+      none => word.entry.listed().size == 0
+    }
+  }
+}
+
 // Returns none if the line doesn't end in a known word.
 spec fn keeps_end(said: [SaidWord], form: Form?, end: LineEnd) -> Bool? {
   end.is_kept_by(try said.last()?.pronunciation, form)
@@ -388,4 +298,59 @@ spec fn Miss.is_true_of(self, said: [SaidWord], form: Form?, target: Target) -> 
       and target.end.last_beat == wanted
       and target.first_with_form == kept_by
   }
+}
+
+// The other way has more stumbles on this form. Or it has as many, and doesn't save a missed rhyme,
+// and either loses a kept rhyme or says no more words the house's way.
+spec fn LineReview.is_as_good_as(self, other: [Pronunciation], form: Form, found: [Word]) -> Bool {
+  reported = @stumbles else return false
+  if reported.size != readings.stumbles_in(other, form) {
+    return reported.size < readings.stumbles_in(other, form)
+  }
+
+  last = other.last() else return true
+  if @rhyme is :missed(target, _) and target.end.is_kept_by(last, form) { return false }
+  if @rhyme is :kept(target) and not target.end.is_kept_by(last, form) { return true }
+  readings.from_dictionary(way_in(@words), found) <= readings.from_dictionary(other, found)
+}
+
+spec fn LineReview.is_best(self, found: [Word]) -> Bool {
+  every form in @line.pattern.forms {
+    every other: Way {
+      if readings.is_way(other.words, found) { @is_as_good_as(other.words, form, found) }
+    }
+  }
+}
+
+spec fn LineReview.prefers_first_ways(self, found: [Word]) -> Bool {
+  if @form is some(form) {
+    small_words.prefers_first_ways(way_in(@words), found, form)
+      and small_words.only_adds_stress(way_in(@words), found)
+  }
+}
+
+spec fn LineReview.last_word(self) -> Pronunciation? { @words.last()?.pronunciation }
+
+spec fn LineReview.target(self) -> Target? {
+  match @rhyme {
+    :kept(target) | :missed(target, _) => target
+    :not_needed | :unchecked => none
+  }
+}
+
+spec fn should_rhyme(a: LineReview, b: LineReview) -> Bool {
+  a.line.group is not none
+    and a.line.group == b.line.group
+    and a.last_word() is not none
+    and b.last_word() is not none
+}
+
+spec fn share_an_ending(a: LineReview, b: LineReview) -> Bool {
+  a.last_word() is some(first) and b.last_word() is some(second) and any ending: Ending {
+    rhymes.is_ending(ending, first) and rhymes.is_ending(ending, second)
+  }
+}
+
+spec fn end_on_different_beats(a: LineReview, b: LineReview) -> Bool {
+  a.form is some(first) and b.form is some(second) and first.last() != second.last()
 }

@@ -15,8 +15,12 @@ spec fn is_verdict(rhyme: Rhyme, said: [SaidWord], form: Form?, goal: Goal) -> B
   }
 }
 
+spec fn is_said_as(said: [SaidWord], way: [Pronunciation]) -> Bool {
+  said.size == way.size and every at, word in said { word.pronunciation == way[at] }
+}
+
 proof fn every_word_is_said(said: [SaidWord], way: [Pronunciation]) {
-  require said.size == way.size and every at, word in said { word.pronunciation == way[at] }
+  require is_said_as(said, way)
   claim way_in(said) == way
   decreases said.size
 
@@ -34,9 +38,7 @@ proof fn candidate_is_as_good(
   way: Way,
   beats: Form,
 ) {
-  require chosen
-    == (draft.candidates.find_where(each => goal is :rhyme(target) and each.keeps(target.end))
-      else 0)
+  require chosen == draft.best_for(goal)
   require reviewed.line == draft.line and says(reviewed.words, draft.words)
   require if reviewed.form is some(form) {
     was = readings.way_of(draft.candidates[chosen].reading.choices, draft.words)
@@ -67,6 +69,34 @@ proof fn candidate_is_as_good(
     }
 
     if goal is :rhyme(target) { prove reviewed.last_word() == reading.last_word(line) }
+  }
+}
+
+proof fn review_is_best(draft: Draft, goal: Goal, choices: [Int], reviewed: LineReview) {
+  require reviewed.line == draft.line and says(reviewed.words, draft.words)
+  require reviewed.form == draft.candidates[draft.best_for(goal)].reading.form
+  require is_verdict(reviewed.rhyme, reviewed.words, reviewed.form, goal)
+  require if reviewed.form is some(form) {
+    way = readings.way_of(choices, draft.words)
+    was = readings.way_of(draft.candidates[draft.best_for(goal)].reading.choices, draft.words)
+    is_said_as(reviewed.words, way) and small_words.is_with_first_ways(way, was, draft.words, form)
+  }
+
+  claim reviewed.is_best(draft.words) and reviewed.prefers_first_ways(draft.words)
+
+  if reviewed.form is some(form) {
+    every_word_is_said(reviewed.words, readings.way_of(choices, draft.words))
+    small_words.other_ways_add_stress(way_in(reviewed.words), draft.words, form)
+  }
+
+  prove every form in draft.line.pattern.forms {
+    every other: Way {
+      if readings.is_way(other.words, draft.words) {
+        reviewed.is_as_good_as(other.words, form, draft.words)
+      }
+    }
+  } by {
+    candidate_is_as_good(draft, goal, draft.best_for(goal), reviewed, other, form)
   }
 }
 
@@ -102,4 +132,33 @@ proof fn same_goal(a: LineReview, b: LineReview, goal: Goal) {
   require should_rhyme(a, b) and goal is :rhyme(_)
   require is_verdict(a.rhyme, a.words, a.form, goal) and is_verdict(b.rhyme, b.words, b.form, goal)
   claim are_checked_together(a, b)
+}
+
+proof fn rhymes_are_checked_together(
+  reviewed: [LineReview],
+  drafts: [Draft],
+  goals: Map<RhymeGroup?, Goal>,
+) {
+  require every group, goal in goals { is_goal_for(goal, group, drafts) }
+  require reviewed.size == drafts.size and every at, each in reviewed {
+    each.line == drafts[at].line
+      and says(each.words, drafts[at].words)
+      and goals.get(drafts[at].line.group) is some(goal)
+      and is_verdict(each.rhyme, each.words, each.form, goal)
+  }
+
+  claim every a in 0..reviewed.size {
+    every b in 0..a {
+      if should_rhyme(reviewed[a], reviewed[b]) { are_checked_together(reviewed[a], reviewed[b]) }
+    }
+  } by {
+    prove says(reviewed[a].words, drafts[a].words) and says(reviewed[b].words, drafts[b].words)
+    prove reviewed[a].line == drafts[a].line and reviewed[b].line == drafts[b].line
+    two_make_a_rhyme(drafts, a, b)
+    prove goals.get(drafts[a].line.group) is some(goal)
+      and is_goal_for(goal, drafts[a].line.group, drafts)
+
+    // Two lines that keep one goal share its ending, and its last beat if it has one.
+    same_goal(reviewed[a], reviewed[b], goals[drafts[a].line.group])
+  }
 }
