@@ -1,7 +1,8 @@
 // A field is what stands between two spaces in a line of verse. This works out where its words can
 // begin and end, whatever the word lists hold.
 import unicode
-import ./spelling { Shape, is_mark }
+import ./shapes { Shape, pieces_of }
+import ./spelling { is_joiner, is_mark }
 import ./word_lists
 
 pub data Span { start: Int, end: Int }
@@ -233,16 +234,13 @@ fn run_start<T>(items: [T], end: Int, is_in_run: fn(T) -> Bool) -> Int {
   if items[..end].find_last_where(item => not is_in_run(item)) is some(at) { at + 1 } else { 0 }
 }
 
-// These are often part of a word, as in "'tis", "a.m." and "mother-in-law".
-fn is_joiner(char: Char) -> Bool { char is '\'' | '.' | '-' }
-
 // Returns the places where a listed word of one of these shapes could stand.
-pub fn Field.places(self, shapes: [Shape]) -> List<Span> {
-  pieces = @pieces()
+pub fn Field.places(self, listed_shapes: [Shape]) -> List<Span> {
+  pieces = pieces_of(Text.from_chars(@chars))
   var found = List<Span>()
   for at, first in pieces {
-    for shape in shapes {
-      last = pieces[at..].get(shape.pieces - 1) else continue
+    for shape in listed_shapes {
+      last = pieces.get(at + shape.pieces - 1) else continue
       if shape.marked_ends != (first.is_mark, last.is_mark) { continue }
 
       span = Span { start: first.start, end: last.end }
@@ -251,23 +249,6 @@ pub fn Field.places(self, shapes: [Shape]) -> List<Span> {
   }
 
   found
-}
-
-// A mark, or a run of other characters.
-type Piece { start: Int, end: Int, is_mark: Bool }
-
-fn Field.pieces(self) -> List<Piece> {
-  var pieces = List<Piece>()
-  for at, char in @chars {
-    piece = Piece { start: at, end: at + 1, is_mark: is_mark(char) }
-    if not piece.is_mark and pieces.last()?.is_mark == false {
-      pieces[pieces.size - 1].end = piece.end
-    } else {
-      pieces.push(piece)
-    }
-  }
-
-  pieces
 }
 
 fn Field.can_be_word(self, span: Span, shape: Shape) -> Bool {

@@ -1,6 +1,6 @@
 // The merged word list.
 import ./pronunciations { Pronunciation }
-import ./spelling { Shape }
+import ./shapes { Shape, shape_of }
 
 pub type Source = house | dictionary
 
@@ -80,7 +80,7 @@ pub data Record { key: Text, pronunciation: Pronunciation }
 // The keys come from `spelling.key`.
 pub type Lexicon { entries: Map<Text, Entry>, pub readonly shapes: List<Shape> }
   // A search for listed words need only try spellings of these shapes.
-  claim every key, _ in @entries { @shapes.has(spelling.shape(key)) }
+  claim every key, _ in @entries { @shapes.has(shape_of(key)) }
 
 pub fn Lexicon.new() -> Lexicon {
   claim every key: Text { result.entry(key).is_unknown() }
@@ -126,7 +126,7 @@ pub fn Lexicon.add(edit self, key: Str, take pronunciation: Pronunciation, sourc
 
   claim every other: Text { other == key or @entry(other) == (old self).entry(other) }
 
-  @shapes.push_unique(spelling.shape(key))
+  @shapes.push_unique(shape_of(key))
   @entries.get_or_insert(key, Entry.new()).add(pronunciation, source)
 }
 

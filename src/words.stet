@@ -2,11 +2,10 @@
 import unicode
 import ./fields { Field, Span }
 import ./lexicon { Entry, Lexicon }
-import ./spelling { is_mark }
+import ./spelling { is_mark, joiners }
 
 pub data Word { text: Text, entry: Entry }
 
-const joiners = ascii_set("'.-")
 const loose_marks = ascii_set(".-")
 
 // The word has just the pronunciations that are listed for its spelling, and the house's count as
