@@ -71,7 +71,8 @@ fn split_field(chars: [Char], merged: Lexicon) -> List<Text> {
   }
 
   field = Field(chars)
-  var listed = field.places(merged.shapes).filter(span => is_usable(field.text(span), merged))
+  var listed =
+    field.possible_words(merged.shapes).filter(span => is_usable(field.text(span), merged))
   listed.sort_by(span => rank(field, span, merged))
   field.words(listed).map(span => field.text(span))
 }
