@@ -41,22 +41,24 @@ pub fn Field.new(take chars: List<Char>) -> Field {
 
 pub fn Field.text(self, span: Span) -> Text { Text.from_chars(@chars[span.start..span.end]) }
 
-// Returns the first stem that the span overlaps, and the first after those.
-fn Field.stem_range(self, span: Span) -> (Int, Int) {
-  (
-    @stems.partition_point(stem => stem.end <= span.start),
-    @stems.partition_point(stem => stem.start < span.end),
-  )
+// Positions among a field's stems, from `first` up to `end`.
+type StemRange { first: Int, end: Int }
+
+fn StemRange.count(self) -> Int { @end - @first }
+
+// Returns the stems that the span overlaps.
+fn Field.stems_under(self, span: Span) -> StemRange {
+  StemRange {
+    first: @stems.partition_point(stem => stem.end <= span.start),
+    end: @stems.partition_point(stem => stem.start < span.end),
+  }
 }
 
-pub fn Field.stem_count(self, span: Span) -> Int {
-  (first, end) = @stem_range(span)
-  end - first
-}
+pub fn Field.stem_count(self, span: Span) -> Int { @stems_under(span).count() }
 
-// Whether the span has a mark that isn't a joiner.
-pub fn Field.has_other_mark(self, span: Span) -> Bool {
-  @chars[span.start..span.end].any(char => is_mark(char) and not is_joiner(char))
+// Whether the span's only marks are joiners. That's so of "a.m.", but not of "w/o" or "Yahoo!".
+pub fn Field.has_only_joiners(self, span: Span) -> Bool {
+  @chars[span.start..span.end].all(char => is_joiner(char) or not is_mark(char))
 }
 
 // Returns the field's words in order. They're the listed spans, apart from any that overlaps one

@@ -83,7 +83,7 @@ fn rank(field: Field, span: Span, merged: Lexicon) -> (Int, Int, Bool, Bool) {
   (
     -field.stem_count(span),
     -span.size(),
-    not field.has_other_mark(span),
+    field.has_only_joiners(span),
     is_doubtful(field.text(span), merged),
   )
 }

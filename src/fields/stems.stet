@@ -40,7 +40,7 @@ fn add_merging(edit spans: List<Span>, span: Span) {
   spans.push(Span { start, end: span.end })
 }
 
-// Returns how far back this spoken character is bound to what's just before it.
+// Returns how far back this spoken character is bound to what's just before it, or else `at`.
 fn reach(chars: [Char], roles: [Role], at: Int) -> Int {
   follows_apostrophe = roles[at] == :letter and chars.get(at - 1) == '\''
   if follows_apostrophe and chars[at] is 's' | 'S' and not is_letter(chars, at + 1) {
@@ -50,6 +50,7 @@ fn reach(chars: [Char], roles: [Role], at: Int) -> Int {
   gap = run_start(roles, at, role => role == :decoration)
   if gap == 0 or roles[gap - 1].cuts { return at }
 
+  // "____'ll", "❤____" and "&'ll" are each one stem, but "love:____" and "love!❤" are two.
   is_bound = match (roles[gap - 1], roles[at]) {
     (:name_slot, _) => follows_apostrophe or (gap == at and clings_to_slot(chars[at]))
     (_, :name_slot) => gap == at and clings_to_slot(chars[at - 1])
@@ -65,18 +66,29 @@ fn clings_to_slot(char: Char) -> Bool {
   char == '_' or unicode.category(char) is :other_symbol | :modifier_symbol
 }
 
-// Returns a place in the word that an 's belongs to, which may be just marks, as in "***'s".
-// Returns none if the s is quoted or begins a quotation.
+// Returns a position in the word that an 's belongs to. Cut off, it would be counted as the letter
+// S. Returns none if nothing could own it, as in "('s".
 fn owner_of(chars: [Char], roles: [Role], apostrophe: Int) -> Int? {
-  is_quoted = chars.get(apostrophe + 2) == '\''
-  cut = if is_quoted { apostrophe } else { run_start(roles, apostrophe, role => role.cuts) }
-  gap = run_start(roles, cut, role => role == :decoration)
-  if gap > 0 and roles[gap - 1].is_spoken { return gap - 1 }
+  end = end_of_owner(chars, roles, apostrophe)
+  marks_start = run_start(roles, end, role => role == :decoration)
 
-  chars[gap..apostrophe].find_where(mark => can_begin_word(mark)).map(at => gap + at)
+  // The owner is what's spoken before those marks, as in "[Name]'s".
+  if marks_start > 0 and roles[marks_start - 1].is_spoken { return marks_start - 1 }
+
+  // Or else it's the marks themselves, as in "***'s".
+  chars[marks_start..apostrophe]
+    .find_where(mark => can_begin_word(mark))
+    .map(at => marks_start + at)
 }
 
-// A semicolon can't, since the word's blank entry might be a comment.
+// An 's reaches back over a cut, as in "Jr.,'s", unless it's a quoted letter, as in "love—'s'".
+fn end_of_owner(chars: [Char], roles: [Role], apostrophe: Int) -> Int {
+  is_quoted = chars.get(apostrophe + 2) == '\''
+  if is_quoted { apostrophe } else { run_start(roles, apostrophe, role => role.cuts) }
+}
+
+// A mark that opens a quotation or a bracket is outside the word. So is a semicolon, since the
+// word's blank entry might be a comment.
 fn can_begin_word(mark: Char) -> Bool {
   mark is not ('"' | '\'' | ';')
     and unicode.category(mark) is not (:open_punctuation | :initial_punctuation)
