@@ -54,7 +54,7 @@ fn Field.stems_under(self, span: Span) -> StemRange {
   }
 }
 
-pub fn Field.stem_count(self, span: Span) -> Int { @stems_under(span).count() }
+pub fn Field.stems_left_out(self, span: Span) -> Int { @stems.size - @stems_under(span).count() }
 
 // Whether the span's only marks are joiners. That's so of "a.m.", but not of "w/o" or "Yahoo!".
 pub fn Field.has_only_joiners(self, span: Span) -> Bool {

@@ -268,7 +268,7 @@ fn miss_of(last_word: Pronunciation, form: Form?, target: Target) -> Miss? {
   :wrong_beat(own, wanted, kept_by)
 }
 
-// --- The terms that the claims above are written in ---
+// --- The terms that the claims are written in ---
 
 spec fn way_in(said: [SaidWord]) -> [Pronunciation] { said.filter_map(word => word.pronunciation) }
 

@@ -82,6 +82,11 @@ test "a dictionary's spelling doesn't take a mark that's just punctuation from a
   expect look_up("hack/slash 'em.", merged).map(word => word.text) == ["hack", "slash", "em."]
 }
 
+test "a dictionary's spelling with a loose end gives way to each kind of shorter one" {
+  (longer, shorter) = each(("'in.'.", "in"), ("'n'.", "'n'"), ("'em.", "em."), ("-ish.", "-ish"))
+  expect look_up(longer, listing(longer, house: shorter)).map(word => word.text) == [shorter]
+}
+
 test "a hyphenated word that isn't listed is read as its parts" {
   expect split("x-ray love-you you-zorp-'tis") == "x-ray love you you ?zorp 'tis"
 }
@@ -233,6 +238,16 @@ test "an entry that's all marks is found among marks that touch no letter or dig
 test "the longest listed spelling wins" {
   house = "love! love!! *love *love* !! !!! ?! x-ray ray!!!!"
   expect split("love!!! *love!! **love** ?!!! x-ray!!!!", house) == "love!! love!! *love* !!! x-ray"
+}
+
+test "of two spellings as long, the one whose marks are less likely to be chance wins" {
+  expect split("'em!", house: "'em em!") == "em!"
+  expect look_up("-ish.", listing("-ish", house: "ish.")).map(word => word.text) == ["ish."]
+  expect split("*love!", house: "love! *love") == "*love"
+}
+
+test "the example at the top of fields.stet is read as it says" {
+  expect split("“Yahoo!—w/o,friend(s)”", house: "Yahoo Yahoo! w w/o") == "Yahoo! w/o ?friend(s)"
 }
 
 test "a listed word is never found in part of a name slot, an ellipsis or a dash" {

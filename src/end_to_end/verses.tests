@@ -48,7 +48,8 @@ test "a verse that's too short for its scheme stops the command" with scenarios 
     write_file("short.txt", ";;; A line is lost\n@ 1 ABAB\nday\nsay\nday\n")
     expect run_command("check -d cmu good.txt short.txt") == CommandResult {
       exit_code: 2,
-      stderr: "verse: short.txt:2: the rhyme scheme is for 4 lines at a time, but the verse has 3\n",
+      stderr: "verse: short.txt:2: the rhyme scheme is for 4 lines at a time,"
+        + " but the verse has 3\n",
     }
   })
 }
