@@ -64,6 +64,7 @@ fn row_after(option: Option, choice: Int, before: [Cell], beats: [Beat]) -> List
   })
 
   for at, syllable in option.syllables {
+    // The row is for the word's syllables so far.
     invariant adds_word(row, before, option.phrase_up_to(at), choice, beats)
 
     next = rhythm.next_row(row, syllable, beats)

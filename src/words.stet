@@ -49,7 +49,12 @@ fn split_field(chars: [Char], merged: Lexicon) -> List<Text> {
   }
 
   field = Field(chars)
-  field.words(listed_words(field, merged)).map(span => field.text(span))
+  spans = field.words(listed_words(field, merged))
+  found = spans.map(span => field.text(span))
+
+  // The spans cover all that's spoken, and each becomes a word.
+  prove every span in spans { is_stretch(chars, span, found) }
+  found
 }
 
 // Step 4: returns the spans that spell listed words, by rank and then from the left.

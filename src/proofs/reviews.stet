@@ -57,13 +57,13 @@ proof fn candidate_is_as_good(
   found = draft.candidates.map(each => each.reading)
   reading = draft.candidates[chosen].reading
   prove readings.are_best(found, line, draft.line.pattern)
-  prove found[chosen] == reading
   prove reading.is_of(line, draft.line.pattern)
 
   prove readings.covers(found, line, beats)
   rival = found.find_where(each => each.stands_for(other, beats, line)) else 0
   prove found[rival].cost.stumbles == reading.cost.stumbles
   if line.size > 0 and reading.cost.stumbles == readings.stumbles_in(other, beats) {
+    // The candidates are cheapest first, so a rival that comes later is no better for the house.
     prove if chosen <= rival {
       reading.cost.unfavored <= readings.from_dictionary(other, line)
     }
@@ -152,8 +152,6 @@ proof fn rhymes_are_checked_together(
       if should_rhyme(reviewed[a], reviewed[b]) { are_checked_together(reviewed[a], reviewed[b]) }
     }
   } by {
-    prove says(reviewed[a].words, drafts[a].words) and says(reviewed[b].words, drafts[b].words)
-    prove reviewed[a].line == drafts[a].line and reviewed[b].line == drafts[b].line
     two_make_a_rhyme(drafts, a, b)
     prove goals.get(drafts[a].line.group) is some(goal)
       and is_goal_for(goal, drafts[a].line.group, drafts)

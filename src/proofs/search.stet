@@ -185,7 +185,6 @@ proof fn row_is_no_dearer(rows: [List<Cell>], offers: [Offer], beats: [Beat], ch
   if choices.size > 0 {
     last = choices.size - 1
     row_is_no_dearer(rows, offers, beats, choices[..last])
-    prove stays_cheap(rows[last + 1], rows[last], word_phrase(offers[last], choices[last]), beats)
   }
 }
 
@@ -207,7 +206,6 @@ proof fn cell_pays_for_trace(
   last = count - 1
   earlier = rows[last][cell.first_beat]
   choices = traced(cell, rows[..count])
-  prove choices[..last] == traced(earlier, rows[..last])
   if last > 0 {
     cell_pays_for_trace(earlier, cell.first_beat, last, rows, offers, beats)
   }
@@ -253,8 +251,6 @@ proof fn traced_is_best(
   claim is_best_ending_in(solution, choice, offers, beats)
 
   cell_pays_for_trace(row[beats.size], beats.size, rows.size, rows, offers, beats)
-  prove ends_in(solution.choices, choice, offers)
-  end_is_no_dearer(row, choice, rows, offers, beats, solution.choices)
   prove every other: Choices {
     if ends_in(other.list, choice, offers) { is_as_cheap(solution.cost, other.list, offers, beats) }
   } by {

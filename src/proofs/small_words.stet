@@ -121,8 +121,6 @@ proof fn search_gives_first_ways(
 
   claim is_with_first_ways(way, was, line, form)
 
-  prove only_adds_first_ways(way, was, line)
-
   house_gains(way, was, line)
   readings.same_syllables(found.choices, offers, way)
   prove found.cost.stumbles == stumbles_in(way, form)
@@ -138,7 +136,6 @@ proof fn search_gives_first_ways(
     does_no_worse(found, offers, other.words, wanted, was, form)
     choices = choices_for(other.words, wanted).list
     search.favor_adds_up(choices, found.choices, offers)
-    prove search.unfavored_in(choices, offers) < found.cost.unfavored
   }
 }
 
